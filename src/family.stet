@@ -1,0 +1,140 @@
+// What a family enters about their parent. Wherever a fact has a `documented` flag, it says that
+// the family already has the papers for it.
+import json { Json }
+import time { Date, YearMonth }
+import unicode
+import ./money { Amount }
+import ./shares { Joint }
+
+pub table Setting  | title: Str {
+  home_care        | "home care"
+  residential_care | "residential care"
+}
+
+// Money that's at hand is spent before anything is sold, and the home is sold last.
+pub table Liquidity | spending_order: Int {
+  at_hand           | 1
+  needs_sale        | 2
+  last_resort       | 3
+}
+
+pub table AssetKind | liquidity: Liquidity {
+  savings           | :at_hand
+  investments       | :at_hand
+  compensation      | :at_hand
+  pension_fund      | :needs_sale
+  life_insurance    | :needs_sale
+  funeral_plan      | :needs_sale
+  vehicle           | :needs_sale
+  belongings        | :needs_sale
+  business          | :needs_sale
+  other_property    | :needs_sale
+  other             | :needs_sale
+  home              | :last_resort
+}
+
+pub type IncomeKind = pension | earnings | rent | benefit | disability_benefit | other
+
+// How someone is related to the parent.
+pub type Relation = partner | child | grandchild | sibling | other_relative | charity | unrelated
+
+pub data Asset {
+  name: Text,
+  kind: AssetKind,
+  value: Amount,  // of the whole asset, less any loan that's secured on it
+  joint: Joint? = none,
+  acquired: Date? = none,
+  documented: Bool = false,
+}
+
+pub data Gift { to: Text, relation: Relation, date: Date, value: Amount, documented: Bool = false }
+
+pub data Income { name: Text, kind: IncomeKind, monthly: Amount, documented: Bool = false }
+
+// Someone other than the parent who lives in his home.
+pub data Resident {
+  name: Text,
+  relation: Relation,
+  born: Date,
+  disabled: Bool = false,
+  carer: Bool = false,
+  moves_out: Date? = none,
+  documented: Bool = false,
+}
+
+// What one setting would cost him.
+pub data Care {
+  monthly_fees: Amount,
+  monthly_living_costs: Amount,
+  started: Date? = none,  // if he's in this setting already
+  documented: Bool = false,
+}
+
+// No list has a default, so that a forgotten one isn't taken for "there are none".
+pub data Family {
+  parent: Text,
+  first_month: YearMonth,
+  assets: List<Asset>,
+  gifts: List<Gift>,
+  income: List<Income>,
+  household: List<Resident>,
+  home_care: Care,
+  residential_care: Care,
+}
+
+pub Family is Json
+
+// Each of these would make the estimate wrong without anyone noticing.
+pub type Mistake =
+  | second_home(asset: Text)
+  | own_co_owner(asset: Text)
+  | in_the_future(what: Text, date: Date)
+
+Mistake is Shown {
+  fn text(self) -> Text {
+    match self {
+      :second_home(asset) => "{asset} is a second home, so its kind has to be other_property"
+      :own_co_owner(asset) => "he's listed as a co-owner of {asset}, but his share is his_parts"
+      :in_the_future(what, date) => "{what} is dated {date}, which is after first_month"
+    }
+  }
+}
+
+pub fn Family.care(self, setting: Setting) -> read Care {
+  match setting {
+    :home_care => @home_care
+    :residential_care => @residential_care
+  }
+}
+
+// Care that hasn't started is forecast as if it started with the first month.
+pub fn Family.care_start(self, setting: Setting) -> Date {
+  @care(setting).started else @first_month.first_day()
+}
+
+// Fails with the first mistake that it finds.
+pub fn Family.check(self) {
+  if @assets.filter(asset => asset.kind is :home) is [_, second, ..] {
+    fail Mistake.second_home(second.name)
+  }
+
+  for asset in @assets {
+    if asset.joint is some(joint) and joint.co_owners.any(owner => @is_parent(owner.name)) {
+      fail Mistake.own_co_owner(asset.name)
+    }
+
+    if asset.acquired is some(date) { @check_past("acquiring {asset.name}", date) }
+  }
+
+  for gift in @gifts { @check_past("the gift to {gift.to}", gift.date) }
+  for resident in @household { @check_past("the birth of {resident.name}", resident.born) }
+  for setting in Setting.all {
+    @check_past("the start of {setting.title}", @care_start(setting))
+  }
+}
+
+fn Family.is_parent(self, name: Str) -> Bool { unicode.name_key(name) == unicode.name_key(@parent) }
+
+fn Family.check_past(self, what: Str, date: Date) {
+  if date.year_month() > @first_month { fail Mistake.in_the_future(what, date) }
+}
