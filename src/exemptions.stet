@@ -1,0 +1,150 @@
+// Local exemptions, and the periods for which they cover an asset.
+import json { Json }
+import time { Date }
+import ./family { Asset, AssetKind, Relation, Resident }
+import ./standing { Ground, is_before, is_exempt }
+
+pub type Period = weeks(u32) | months(u32)
+
+// Whose living in the home exempts it. One person has to meet every condition.
+pub data Occupant {
+  relations: List<Relation>,
+  min_age: u8? = none,
+  under_age: u8? = none,
+  disabled: Bool = false,
+  carer: Bool = false,
+} where not relations.is_empty(), "needs at least one relation"
+
+// Exempts every asset of one kind, for as long as all of the conditions that are given hold.
+pub data Exemption {
+  name: Text,
+  kind: AssetKind,
+  lived_in_by: Occupant? = none,
+  after_care_starts: Period? = none,
+  after_acquiring: Period? = none,
+} where lived_in_by is none or kind is :home, "only a home can have lived_in_by"
+
+pub Exemption is Json
+
+// The facts that the conditions ask about, other than those of the asset itself.
+pub data Circumstances { household: List<Resident>, care_start: Date }
+
+pub data NoAcquiredDate { asset: Text, rule: Text }
+
+NoAcquiredDate is Shown {
+  fn text(self) -> Text { "{@asset} needs an acquired date, for the rule \"{@rule}\"" }
+}
+
+// Returns the first day that's no longer in the period, or none if that's beyond the calendar.
+pub fn Period.end(self, start: Date) -> Date? {
+  match self {
+    :weeks(count) => start.plus_days(7 * Int(count))
+    :months(count) => start.plus_months(count)
+  }
+}
+
+fn birthday(resident: Resident, age: u8) -> Date? { resident.born.plus_months(12 * Int(age)) }
+
+spec fn is_occupant(occupant: Occupant, resident: Resident, day: Date) -> Bool {
+  occupant.relations.has(resident.relation)
+    and (resident.disabled or not occupant.disabled)
+    and (resident.carer or not occupant.carer)
+    and is_before(day, resident.moves_out)
+    and (if occupant.min_age is some(age) {
+      not is_before(day, birthday(resident, age))
+    } else {
+      true
+    })
+    and (if occupant.under_age is some(age) {
+      is_before(day, birthday(resident, age))
+    } else {
+      true
+    })
+}
+
+spec fn is_within(period: Period?, start: Date?, day: Date) -> Bool {
+  length = period else return true
+  start is some(date) and is_before(day, length.end(date))
+}
+
+// What an exemption means, one day at a time.
+pub spec fn applies(rule: Exemption, asset: Asset, facts: Circumstances, day: Date) -> Bool {
+  rule.kind == asset.kind
+    and is_within(rule.after_care_starts, facts.care_start, day)
+    and is_within(rule.after_acquiring, asset.acquired, day)
+    and if rule.lived_in_by is some(occupant) {
+      facts.household.any(resident => is_occupant(occupant, resident, day))
+    } else {
+      true
+    }
+}
+
+// Lists the periods for which the rules exempt the asset, including past and future ones.
+pub fn grounds(rules: [Exemption], asset: Asset, facts: Circumstances) -> List<Ground> {
+  claim fails == rules.any(rule => lacks_date(rule, asset))
+  claim if succeeds {
+    every day: Date {
+      is_exempt(result, day) == rules.any(rule => applies(rule, asset, facts, day))
+    }
+  }
+
+  if rules.first_where(rule => lacks_date(rule, asset)) is some(rule) {
+    fail NoAcquiredDate { asset: asset.name, rule: rule.name }
+  }
+
+  rules.flat_map(rule => rule.grounds(asset, facts))
+}
+
+fn lacks_date(rule: Exemption, asset: Asset) -> Bool {
+  rule.kind == asset.kind and rule.after_acquiring is not none and asset.acquired is none
+}
+
+fn Exemption.grounds(self, asset: Asset, facts: Circumstances) -> List<Ground> {
+  proved require not lacks_date(self, asset)
+  claim every day: Date { is_exempt(result, day) == applies(self, asset, facts, day) }
+
+  if @kind != asset.kind { return [] }
+
+  var until = deadline(@after_care_starts, facts.care_start)
+  if asset.acquired is some(date) { until = earlier(until, deadline(@after_acquiring, date)) }
+  ground = Ground { rule: @name, until }
+  occupant = @lived_in_by else return [ground]
+
+  var found = List<Ground>()
+  for at, resident in facts.household {
+    invariant every day: Date {
+      is_exempt(found, day)
+        == (ground.covers(day)
+          and facts.household[..at].any(each => is_occupant(occupant, each, day)))
+    }
+
+    if occupant.narrow(ground, resident) is some(stay) {
+      found.push(Ground { ..stay, resident: at })
+    }
+  }
+
+  found
+}
+
+// Returns the part of the ground during which this resident meets the conditions.
+fn Occupant.narrow(self, ground: Ground, resident: Resident) -> Ground? {
+  proved require ground.from is none
+  claim every day: Date {
+    (result is some(part) and part.covers(day))
+      == (ground.covers(day) and is_occupant(self, resident, day))
+  }
+
+  if not @relations.has(resident.relation) { return none }
+  if (@disabled and not resident.disabled) or (@carer and not resident.carer) { return none }
+
+  var stay = Ground { ..ground, until: earlier(ground.until, resident.moves_out) }
+  if @min_age is some(age) { stay.from = try birthday(resident, age) }
+  if @under_age is some(age) { stay.until = earlier(stay.until, birthday(resident, age)) }
+  stay
+}
+
+fn deadline(period: Period?, start: Date) -> Date? { (try period).end(start) }
+
+fn earlier(a: Date?, b: Date?) -> Date? {
+  if a is some(date) and is_before(date, b) { a } else { b }
+}

@@ -1,0 +1,74 @@
+import ./samples { asset, day, resident }
+import ./standing { Standing, classify }
+
+fn while_lived_in(occupant: Occupant) -> Exemption {
+  Exemption { name: "occupied", kind: :home, lived_in_by: occupant }
+}
+
+const first_weeks = Exemption { name: "first weeks", kind: :home, after_care_starts: :weeks(12) }
+const partner = while_lived_in(Occupant { relations: [:partner] })
+const older_child = while_lived_in(Occupant { relations: [:child], min_age: 60 })
+
+// Care starts on the first day of 2027.
+fn standing_of(owned: Asset, rules: [Exemption], household: [Resident], today: Str) -> Standing {
+  facts = Circumstances { household, care_start: day("2027-01-01") }
+  classify(grounds(rules, owned, facts), day(today))
+}
+
+fn home(rules: [Exemption], household: [Resident], today: Str = "2027-01-01") -> Standing {
+  standing_of(asset(:home, 1), rules, household, today)
+}
+
+test "a rule covers only its own kind of asset" {
+  rules = [Exemption { name: "home", kind: :home }]
+  expect home(rules, []) == :exempt
+  expect standing_of(asset(:other_property, 1), rules, [], "2027-01-01") == :counted
+}
+
+test "an empty home is exempt for the first weeks of care" {
+  expect home([first_weeks, partner], []) == :temporarily_exempt(day("2027-03-26"))
+  expect home([first_weeks, partner], [], "2027-03-26") == :counted
+}
+
+test "a partner exempts the home until moving out, and a lodger doesn't" {
+  wife = resident(:partner, "1950-01-01")
+  expect home([partner], [resident(:unrelated, "1950-01-01")]) == :counted
+  expect home([partner], [wife]) == :exempt
+  expect home([partner], [Resident { ..wife, moves_out: day("2028-05-10") }])
+    == :temporarily_exempt(day("2028-05-10"))
+}
+
+test "age limits turn on the birthday" {
+  minor = while_lived_in(Occupant { relations: [:grandchild], under_age: 18 })
+  expect home([minor], [resident(:grandchild, "2012-06-15")])
+    == :temporarily_exempt(day("2030-06-15"))
+  expect home([older_child], [resident(:child, "1968-06-15")], "2028-06-14") == :counted
+  expect home([older_child], [resident(:child, "1968-06-15")], "2028-06-15") == :exempt
+}
+
+test "a child who turns 60 in the first weeks keeps the home exempt" {
+  expect home([first_weeks, older_child], [resident(:child, "1967-03-26")]) == :exempt
+  expect home([first_weeks, older_child], [resident(:child, "1967-03-27")])
+    == :temporarily_exempt(day("2027-03-26"))
+}
+
+test "one person has to meet every condition" {
+  rule = while_lived_in(Occupant { relations: [:child], disabled: true, carer: true })
+  child = resident(:child, "1980-01-01")
+  expect home([rule], [Resident { ..child, disabled: true }, Resident { ..child, carer: true }])
+    == :counted
+  expect home([rule], [Resident { ..child, disabled: true, carer: true }]) == :exempt
+}
+
+test "a period after acquiring needs the date" {
+  rule = Exemption { name: "first year", kind: :compensation, after_acquiring: :months(12) }
+  award = asset(:compensation, 1)
+  expect standing_of(award, [rule], [], "2027-01-01") fails NoAcquiredDate { .. }
+  expect standing_of(Asset { ..award, acquired: day("2026-08-31") }, [rule], [], "2027-01-01")
+    == :temporarily_exempt(day("2027-08-31"))
+}
+
+test "a period that outlasts the calendar never ends" {
+  period: Period = each(:weeks(4_000_000_000), :months(4_000_000_000))
+  expect home([Exemption { ..first_weeks, after_care_starts: period }], []) == :exempt
+}
