@@ -1,0 +1,61 @@
+// What he owns as the months go by, and the order in which he spends it.
+import time { Date }
+import ./money { Amount, Money }
+import ./standing { Ground, is_exempt }
+
+// What's left of his share of one asset.
+pub data Holding { balance: Amount, grounds: List<Ground> }
+
+// Saved income always counts, and is spent first. The holdings are then spent in order.
+pub data Wealth { saved_income: Amount = 0, holdings: List<Holding> }
+
+pub spec fn Wealth.total(self) -> Int {
+  @saved_income.units + @holdings.sum(holding => holding.balance.units)
+}
+
+pub spec fn Wealth.exempt_total(self, day: Date) -> Int {
+  @holdings.sum(holding => if is_exempt(holding.grounds, day) { holding.balance.units } else { 0 })
+}
+
+pub fn Holding.counted(self, day: Date) -> Amount {
+  if is_exempt(@grounds, day) { 0 } else { @balance }
+}
+
+pub fn Wealth.counted(self, day: Date) -> Amount {
+  claim result.units == @total() - @exempt_total(day)
+  claim every holding in @holdings { is_exempt(holding.grounds, day) or holding.balance <= result }
+
+  @saved_income + @holdings.sum(holding => holding.counted(day))
+}
+
+// Says that nothing exempt was spent, and that no holding grew or changed its exemptions.
+pub spec fn spares_exempt(before: Wealth, after: Wealth, day: Date) -> Bool {
+  after.holdings.size == before.holdings.size and every at, holding in before.holdings {
+    after.holdings[at].grounds == holding.grounds
+      and after.holdings[at].balance <= holding.balance
+      and if is_exempt(holding.grounds, day) { after.holdings[at].balance == holding.balance }
+  }
+}
+
+// Saves what's left of the income, or pays the rest of the costs from whatever counts on that day.
+// Returns the part of the costs that couldn't be paid.
+pub fn Wealth.settle(edit self, income: Amount, costs: Amount, day: Date) -> Amount {
+  claim @total() == (old self).total() + income.units - (costs - result).units
+  claim spares_exempt(old self, self, day)
+  claim if result > 0 {
+    @saved_income == 0 and @holdings.all(holding => holding.counted(day) == 0)
+  }
+
+  claim result <= max(costs - income, 0)
+
+  cash = @saved_income + income
+  @saved_income = max(cash - costs, 0)
+  var unpaid: Amount = max(costs - cash, 0)
+  for edit holding in @holdings {
+    taken = min(holding.counted(day), unpaid)
+    holding.balance -= taken
+    unpaid -= taken
+  }
+
+  unpaid
+}
