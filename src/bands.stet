@@ -29,33 +29,44 @@ pub type Refusal = capital_over_limit | income_over_limit | contribution_covers_
 
 pub data Funding { band: Band, refusal: Refusal?, he_pays: Amount, help: Amount }
 
-pub fn MeansTest.counted_income(self, income: [Income]) -> Money {
-  claim result >= 0
+// The spec functions count in cents.
+pub spec fn income_cents(test: MeansTest, income: [Income]) -> Int {
+  income
+    .filter(source => not test.ignored_income.has(source.kind))
+    .sum(source => source.monthly.units)
+}
+
+// What the rules ask him to pay each month.
+spec fn due(test: MeansTest, capital: Int, income: Int) -> Int {
+  spare_income = max(income - test.income_allowance.units, 0)
+  tariff = test.tariff else return spare_income
+  steps = max(capital - test.lower_limit.units, 0).ceil_div(tariff.for_each.units)
+  spare_income + steps * tariff.monthly.units
+}
+
+spec fn qualifies(test: MeansTest, capital: Int, income: Int, fees: Int) -> Bool {
+  capital <= test.upper_limit.units
+    and not (test.income_limit is some(limit) and income > limit.units)
+    and due(test, capital, income) < fees
+}
+
+pub spec fn Funding.follows(self, test: MeansTest, capital: Int, income: Int, fees: Int) -> Bool {
+  is_helped = qualifies(test, capital, income, fees)
+  (@band is not :self_funded) == is_helped
+    and (@band is :maximum_help) == (is_helped and capital <= test.lower_limit.units)
+    and (@refusal is none) == is_helped
+    and @help.units == (if is_helped { fees - due(test, capital, income) } else { 0 })
+    and @he_pays.units == fees - @help.units
+}
+
+pub fn MeansTest.counted_income(self, income: [Income]) -> Amount {
+  claim result.units == income_cents(self, income)
 
   income.sum(source => if @ignored_income.has(source.kind) { 0 } else { source.monthly })
 }
 
-// What the rules ask him to pay each month, in cents.
-pub spec fn due(test: MeansTest, capital: Money, income: Money) -> Int {
-  spare_income = max(income.units - test.income_allowance.units, 0)
-  tariff = test.tariff else return spare_income
-  steps = max(capital.units - test.lower_limit.units, 0).ceil_div(tariff.for_each.units)
-  spare_income + steps * tariff.monthly.units
-}
-
-pub spec fn qualifies(test: MeansTest, capital: Money, income: Money, fees: Money) -> Bool {
-  capital <= test.upper_limit
-    and not (test.income_limit is some(limit) and income > limit)
-    and due(test, capital, income) < fees.units
-}
-
 pub fn MeansTest.funding(self, capital: Amount, income: Amount, fees: Amount) -> Funding {
-  spec is_helped = qualifies(self, capital, income, fees)
-
-  claim (result.band is not :self_funded) == is_helped
-  claim (result.band is :maximum_help) == (is_helped and capital <= @lower_limit)
-  claim (result.refusal is none) == is_helped
-  claim result.he_pays.units == if is_helped { due(self, capital, income) } else { fees.units }
+  claim result.follows(self, capital.units, income.units, fees.units)
 
   // The fees are paid in full, and a band never promises help that comes to nothing.
   claim result.he_pays + result.help == fees

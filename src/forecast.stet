@@ -1,0 +1,98 @@
+// Runs the means test for one setting on the first day of each month, and pays that month's costs.
+import time { YearMonth }
+import ./bands { Funding, MeansTest, income_cents }
+import ./family { Care, Gift, Income }
+import ./gifts { GiftRules, counts }
+import ./money { Amount }
+import ./standing { is_exempt }
+import ./wealth { Wealth, spares_exempt }
+
+// All that stays the same from month to month.
+pub data Scenario {
+  means_test: MeansTest,
+  gift_rules: GiftRules,
+  gifts: List<Gift>,
+  income: List<Income>,
+  care: Care,
+}
+
+pub data Month {
+  month: YearMonth,
+  wealth: Wealth,  // on the first day
+  counted_assets: Amount,
+  counted_gifts: Amount,
+  funding: Funding,
+  shortfall: Amount,  // the costs that his income and counted assets don't cover
+}
+
+pub fn Month.counted_capital(self) -> Amount { @counted_assets + @counted_gifts }
+
+fn Scenario.total_income(self) -> Amount { @income.sum(source => source.monthly) }
+
+// Says that the month was judged by the exemptions and the review period of its own first day.
+pub spec fn Scenario.is_assessed(self, row: Month) -> Bool {
+  assets = row.wealth.total() - row.wealth.exempt_total(row.month.first_day())
+  given =
+    @gifts.sum(gift => if counts(@gift_rules, gift, row.month) { gift.value.units } else { 0 })
+  income = income_cents(@means_test, @income)
+  row.counted_assets.units == assets
+    and row.counted_gifts.units == given
+    and row.funding.follows(@means_test, assets + given, income, @care.monthly_fees.units)
+}
+
+// Says that `next` is what he has after the month's income and the costs that he could pay.
+pub spec fn Scenario.leaves(self, row: Month, next: Wealth) -> Bool {
+  paid = row.funding.he_pays.units + @care.monthly_living_costs.units - row.shortfall.units
+  next.total() == row.wealth.total() + @income.sum(source => source.monthly.units) - paid
+    and spares_exempt(row.wealth, next, row.month.first_day())
+}
+
+// The result is empty if `last` is before `first`.
+pub fn Scenario.run(self, opening: Wealth, first: YearMonth, last: YearMonth) -> List<Month> {
+  claim result.size == max(first.months_until(last) + 1, 0)
+  claim every at, row in result { first.months_until(row.month) == at and @is_assessed(row) }
+  claim if result.size > 0 { result[0].wealth == opening }
+  claim every at in 1..result.size { @leaves(result[at - 1], result[at].wealth) }
+
+  // Whatever went before, he isn't promised help while an asset over the limit has no exemption.
+  claim every row in result {
+    every holding in row.wealth.holdings {
+      if holding.balance > @means_test.upper_limit
+          and not is_exempt(holding.grounds, row.month.first_day()) {
+        row.funding.help == 0
+      }
+    }
+  }
+
+  var rows = List<Month>(), wealth = opening
+  for at in 0..first.months_until(last) + 1 {
+    invariant rows.size == at
+    invariant if at == 0 {
+      wealth == opening
+    } else {
+      rows[0].wealth == opening and @leaves(rows[at - 1], wealth)
+    }
+
+    invariant every done in 1..at { @leaves(rows[done - 1], rows[done].wealth) }
+
+    month = first.plus_months(at) else panic("no month is later than the last")
+    rows.push(@live_through(month, edit wealth))
+  }
+
+  rows
+}
+
+fn Scenario.live_through(self, month: YearMonth, edit wealth: Wealth) -> Month {
+  claim result.month == month and result.wealth == old wealth
+  claim @is_assessed(result) and @leaves(result, wealth)
+
+  opening = copy wealth
+  counted_assets = wealth.counted(month.first_day())
+  counted_gifts = @gift_rules.counted_total(@gifts, month)
+  counted_income = @means_test.counted_income(@income)
+  funding = @means_test.funding(counted_assets + counted_gifts, counted_income, @care.monthly_fees)
+
+  costs = funding.he_pays + @care.monthly_living_costs
+  shortfall = wealth.settle(@total_income(), costs, month.first_day())
+  Month { month, wealth: opening, counted_assets, counted_gifts, funding, shortfall }
+}
