@@ -1,0 +1,142 @@
+// The library's entry point: `estimate.of(rules, family, last_month)`.
+import time { Date, YearMonth }
+import ./exemptions { Circumstances, applies }
+import ./family { Family, Setting }
+import ./forecast { Month, Scenario }
+import ./gifts { ReviewedGift, is_in_review }
+import ./rules { Rules, Stake }
+import ./standing { Standing, classify, is_exempt }
+import ./wealth { Holding, Wealth }
+
+// How things would go in one setting. Its standings and holdings are in the order of the stakes.
+pub data Outlook {
+  setting: Setting,
+  standings: List<Standing>,  // on the first day of the first month
+  months: List<Month>,        // never empty
+}
+
+pub data Estimate {
+  stakes: List<Stake>,  // in the order in which they'd be spent
+  gifts: List<ReviewedGift>,
+  home_care: Outlook,
+  residential_care: Outlook,
+}
+
+pub type Problem = ends_before_it_starts | amounts_too_large
+
+Problem is Shown {
+  fn text(self) -> Text {
+    match self {
+      :ends_before_it_starts => "the forecast would end before first_month"
+      :amounts_too_large => "the amounts are too large to add up"
+    }
+  }
+}
+
+// Forecasts from the family's first month through `last_month`.
+pub fn of(rules: Rules, family: Family, last_month: YearMonth) -> Estimate {
+  // Every asset is there once, and is divided as the rules say.
+  claim if succeeds {
+    is_permutation(result.stakes.map(stake => stake.asset), family.assets)
+  }
+
+  claim if succeeds {
+    every stake in result.stakes { rules.is_divided(stake) }
+  }
+
+  // No gift is left out, and none inside the review period is called too old.
+  claim if succeeds {
+    result.gifts.size == family.gifts.size and every at, gift in family.gifts {
+      result.gifts[at].gift == gift
+        and (result.gifts[at].treatment is not :before_review_period)
+          == is_in_review(rules.gifts, gift, family.first_month)
+    }
+  }
+
+  claim if succeeds {
+    starts_from(result.home_care, result.stakes, rules, family, :home_care)
+      and starts_from(result.residential_care, result.stakes, rules, family, :residential_care)
+  }
+
+  family.check()
+  if last_month < family.first_month { fail Problem.ends_before_it_starts }
+  if not sums_fit(family, last_month) { fail Problem.amounts_too_large }
+
+  assets = family.assets.sorted_by(asset => asset.kind.liquidity.spending_order)
+  stakes = assets.map(asset => rules.stake(asset))
+  prove stakes.map(stake => stake.asset) == assets
+
+  home_care = outlook(rules, family, stakes, :home_care, last_month)
+  residential_care = outlook(rules, family, stakes, :residential_care, last_month)
+  gifts = rules.gifts.review(family.gifts, family.first_month)
+  Estimate { stakes, gifts, home_care, residential_care }
+}
+
+// Says that the forecast starts with only his shares, each exempt on just the days that the rules
+// of this setting give.
+spec fn starts_from(
+  outlook: Outlook,
+  stakes: [Stake],
+  rules: Rules,
+  family: Family,
+  setting: Setting,
+) -> Bool {
+  first = outlook.months.first() else return false
+  facts = circumstances(family, setting)
+  first.wealth.saved_income == 0
+    and first.wealth.holdings.size == stakes.size
+    and every at, holding in first.wealth.holdings {
+      holding.balance == stakes[at].shares.his and every day: Date {
+        is_exempt(holding.grounds, day) == rules.of_setting(setting).exemptions
+          .any(rule => applies(rule, stakes[at].asset, facts, day))
+      }
+    }
+}
+
+fn circumstances(family: Family, setting: Setting) -> Circumstances {
+  Circumstances { household: family.household, care_start: family.care_start(setting) }
+}
+
+fn outlook(
+  rules: Rules,
+  family: Family,
+  stakes: [Stake],
+  setting: Setting,
+  last_month: YearMonth,
+) -> Outlook {
+  proved require family.first_month <= last_month
+  claim if succeeds { starts_from(result, stakes, rules, family, setting) }
+
+  local = rules.of_setting(setting)
+  facts = circumstances(family, setting)
+  holdings = stakes.map(stake => Holding {
+    balance: stake.shares.his,
+    grounds: exemptions.grounds(local.exemptions, stake.asset, facts),
+  })
+
+  scenario = Scenario {
+    means_test: local.means_test,
+    gift_rules: rules.gifts,
+    gifts: family.gifts,
+    income: family.income,
+    care: family.care(setting),
+  }
+
+  Outlook {
+    setting,
+    standings: holdings.map(each => classify(each.grounds, family.first_month.first_day())),
+    months: scenario.run(Wealth { holdings }, family.first_month, last_month),
+  }
+}
+
+// No sum in a forecast can be more than all that he has and earns, plus a month's costs.
+fn sums_fit(family: Family, last_month: YearMonth) -> Bool {
+  months = family.first_month.months_until(last_month) + 1
+  owned = family.assets.sum(asset => i128(asset.value.units))
+  given = family.gifts.sum(gift => i128(gift.value.units))
+  earned = family.income.sum(source => i128(source.monthly.units)) * months
+  [family.home_care, family.residential_care].all(
+    care => owned + given + earned + care.monthly_fees.units + care.monthly_living_costs.units
+      <= Int.max_value()
+  )
+}
