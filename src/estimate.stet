@@ -1,5 +1,6 @@
 // The library's entry point: `estimate.of(rules, family, last_month)`.
 import time { Date, YearMonth }
+import ./changes { Change }
 import ./exemptions { Circumstances, applies }
 import ./family { Family, Setting }
 import ./forecast { Month, Scenario }
@@ -13,6 +14,7 @@ pub data Outlook {
   setting: Setting,
   standings: List<Standing>,  // on the first day of the first month
   months: List<Month>,        // never empty
+  changes: List<Change>,
 }
 
 pub data Estimate {
@@ -122,10 +124,12 @@ fn outlook(
     care: family.care(setting),
   }
 
+  months = scenario.run(Wealth { holdings }, family.first_month, last_month)
   Outlook {
     setting,
     standings: holdings.map(each => classify(each.grounds, family.first_month.first_day())),
-    months: scenario.run(Wealth { holdings }, family.first_month, last_month),
+    changes: changes.find(scenario, months),
+    months,
   }
 }
 

@@ -1,0 +1,81 @@
+// Finds the months in which the band changes, and says why it does.
+import ./bands { Band }
+import ./forecast { Month, Scenario }
+
+// An asset is named by its position among the holdings, and a gift by its position among the gifts.
+pub type Cause =
+  | exemption_ended(asset: Size)
+  | income_saved
+  | exemption_began(asset: Size)
+  | gift_left_review(gift: Size)
+  | assets_spent
+
+pub data Change {
+  at: Size,  // the position in the forecast of the first month in the new band
+  from: Band,
+  to: Band,
+  causes: List<Cause>,
+}
+
+pub fn find(scenario: Scenario, months: [Month]) -> List<Change> {
+  claim every at in 1..months.size {
+    result.any(change => change.at == at)
+      == (months[at].funding.band != months[at - 1].funding.band)
+  }
+
+  claim every change in result {
+    1 <= change.at < months.size
+      and change.from == months[change.at - 1].funding.band
+      and change.to == months[change.at].funding.band
+  }
+
+  var found = List<Change>()
+  for at in 1..months.size {
+    before = months[at - 1]
+    after = months[at]
+    if before.funding.band == after.funding.band { continue }
+
+    has_risen = after.counted_capital() > before.counted_capital()
+    causes = if has_risen {
+      why_it_rose(before, after)
+    } else {
+      why_it_fell(scenario, before, after)
+    }
+
+    found.push(Change { at, from: before.funding.band, to: after.funding.band, causes })
+  }
+
+  found
+}
+
+fn why_it_rose(before: Month, after: Month) -> List<Cause> {
+  var causes = List<Cause>()
+  for at, holding in after.wealth.holdings {
+    if holding.counted(after.month.first_day()) > holding.counted(before.month.first_day()) {
+      causes.push(:exemption_ended(at))
+    }
+  }
+
+  if after.wealth.saved_income > before.wealth.saved_income { causes.push(:income_saved) }
+  causes
+}
+
+fn why_it_fell(scenario: Scenario, before: Month, after: Month) -> List<Cause> {
+  var causes = List<Cause>()
+  for at, holding in after.wealth.holdings {
+    if holding.counted(after.month.first_day()) < holding.counted(before.month.first_day()) {
+      causes.push(:exemption_began(at))
+    }
+  }
+
+  for at, gift in scenario.gifts {
+    did_count = scenario.gift_rules.treatment(gift, before.month) is :counted
+    if did_count and scenario.gift_rules.treatment(gift, after.month) is not :counted {
+      causes.push(:gift_left_review(at))
+    }
+  }
+
+  previous_test = before.month.first_day()
+  if after.wealth.counted(previous_test) < before.counted_assets { causes.push(:assets_spent) }
+  causes
+}
