@@ -1,7 +1,8 @@
 // The library's entry point: `estimate.of(rules, family, last_month)`.
 import time { Date, YearMonth }
 import ./changes { Change }
-import ./exemptions { Circumstances, applies }
+import ./documents { Fact }
+import ./exemptions { applies, circumstances }
 import ./family { Family, Setting }
 import ./forecast { Month, Scenario }
 import ./gifts { ReviewedGift, is_in_review }
@@ -22,6 +23,7 @@ pub data Estimate {
   gifts: List<ReviewedGift>,
   home_care: Outlook,
   residential_care: Outlook,
+  undocumented: List<Fact>,
 }
 
 pub type Problem = ends_before_it_starts | amounts_too_large
@@ -71,7 +73,8 @@ pub fn of(rules: Rules, family: Family, last_month: YearMonth) -> Estimate {
   home_care = outlook(rules, family, stakes, :home_care, last_month)
   residential_care = outlook(rules, family, stakes, :residential_care, last_month)
   gifts = rules.gifts.review(family.gifts, family.first_month)
-  Estimate { stakes, gifts, home_care, residential_care }
+  undocumented = documents.needed(rules, family, assets)
+  Estimate { stakes, gifts, home_care, residential_care, undocumented }
 }
 
 // Says that the forecast starts with only his shares, each exempt on just the days that the rules
@@ -93,10 +96,6 @@ spec fn starts_from(
           .any(rule => applies(rule, stakes[at].asset, facts, day))
       }
     }
-}
-
-fn circumstances(family: Family, setting: Setting) -> Circumstances {
-  Circumstances { household: family.household, care_start: family.care_start(setting) }
 }
 
 fn outlook(

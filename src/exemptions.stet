@@ -1,7 +1,7 @@
 // Local exemptions, and the periods for which they cover an asset.
 import json { Json }
 import time { Date }
-import ./family { Asset, AssetKind, Relation, Resident }
+import ./family { Asset, AssetKind, Family, Relation, Resident, Setting }
 import ./standing { Ground, is_before, is_exempt }
 
 pub type Period = weeks(u32) | months(u32)
@@ -28,6 +28,10 @@ pub Exemption is Json
 
 // The facts that the conditions ask about, other than those of the asset itself.
 pub data Circumstances { household: List<Resident>, care_start: Date }
+
+pub fn circumstances(family: Family, setting: Setting) -> Circumstances {
+  Circumstances { household: family.household, care_start: family.care_start(setting) }
+}
 
 pub data NoAcquiredDate { asset: Text, rule: Text }
 
@@ -95,8 +99,12 @@ pub fn grounds(rules: [Exemption], asset: Asset, facts: Circumstances) -> List<G
   rules.flat_map(rule => rule.grounds(asset, facts))
 }
 
+pub fn Exemption.needs_acquired_date(self, asset: Asset) -> Bool {
+  @kind == asset.kind and @after_acquiring is not none
+}
+
 fn lacks_date(rule: Exemption, asset: Asset) -> Bool {
-  rule.kind == asset.kind and rule.after_acquiring is not none and asset.acquired is none
+  rule.needs_acquired_date(asset) and asset.acquired is none
 }
 
 fn Exemption.grounds(self, asset: Asset, facts: Circumstances) -> List<Ground> {

@@ -15,6 +15,9 @@ pub fn Ground.covers(self, day: Date) -> Bool {
   (@from is none or @from is some(from) and from <= day) and is_before(day, @until)
 }
 
+// Says whether the ground covers today or any later day.
+pub fn Ground.is_live(self, today: Date) -> Bool { @covers(max(@from else today, today)) }
+
 // An end that's none never comes.
 pub fn is_before(day: Date, end: Date?) -> Bool {
   if end is some(date) { day < date } else { true }
