@@ -1,0 +1,49 @@
+Care funding estimate for Arthur
+Rules: Example County (made up, and not any real place's rules)
+
+ASSETS
+Asset               Value  His share  Other shares
+Savings         26,000.00  26,000.00  none
+Joint account   12,000.00   6,000.00  Cara 6,000.00 (taken as equal until documented)
+Injury award     5,000.00   5,000.00  none
+Funeral plan     4,000.00   4,000.00  none
+Family home    250,000.00  83,333.34  Ann 83,333.33, Ben 83,333.33
+
+GIFTS (reviewed for 60 months before 2027-01)
+Date        To       Value  Treatment
+2022-10-12  Ben   8,000.00  counted, and drops out in 2027-11
+2026-12-25  Eli     200.00  in the review period, but too small to count
+2019-06-01  Ann  15,000.00  before the review period
+
+HOME CARE
+Asset          Status                                      Exemptions
+Savings        counted
+Joint account  counted
+Injury award   temporarily exempt, counts from 2027-05-20  First year of an award, ends 2027-05-20
+Funeral plan   exempt                                      Prepaid funeral
+Family home    exempt                                      He lives there
+
+RESIDENTIAL CARE
+Asset          Status                                      Exemptions
+Savings        counted
+Joint account  counted
+Injury award   temporarily exempt, counts from 2027-05-20  First year of an award, ends 2027-05-20
+Funeral plan   exempt                                      Prepaid funeral
+Family home    temporarily exempt, counts from 2028-08-14  First 12 weeks, ends 2027-03-26
+                                                           Older relative at home (Cara), starts 2036-02-03
+                                                           Child at home (Eli), ends 2028-08-14
+
+FACTS THAT NEED DOCUMENTS
+- What Joint account is worth (a statement or a valuation)
+- Who owns how much of Joint account (deeds, or who paid in what)
+- What Injury award is worth (a statement or a valuation)
+- When he acquired Injury award (a letter or a statement)
+- What Family home is worth (a statement or a valuation)
+- The gift to Ben on 2022-10-12 (a record of the transfer)
+- The gift to Eli on 2026-12-25 (a record of the transfer)
+- His income from Work pension (an award letter or a payslip)
+- That Cara lives in his home, and how they're related
+- When Cara was born (a birth certificate or a passport)
+- That Eli lives in his home, and how they're related
+- When Eli was born (a birth certificate or a passport)
+- The fees for residential care (a quote or an invoice)

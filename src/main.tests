@@ -1,0 +1,93 @@
+// These tests run the real main on a simulated machine.
+import server/scenarios { CommandResult, run_command, write_file }
+
+const example_rules: Str = embed "../examples/rules.json"
+const example_family: Str = embed "../examples/family.json"
+const example_report: Str = embed "../examples/report.txt"
+
+fn with_examples(scene: fn()) {
+  files = [("rules", example_rules.bytes), ("family", example_family.bytes)]
+  scenarios.run(main, autostart: false, files: files, scene)
+}
+
+// Runs the command with one piece of the example family replaced.
+fn with_family(old_text: Str, new_text: Str, options: Str = "") -> CommandResult {
+  expect example_family.contains(old_text)
+  write_file("edited", example_family.replace(old_text, new_text))
+  run_command("rules edited {options}")
+}
+
+fn with_rules(old_text: Str, new_text: Str) -> CommandResult {
+  expect example_rules.contains(old_text)
+  write_file("edited", example_rules.replace(old_text, new_text))
+  run_command("edited family")
+}
+
+fn refusal(message: Str) -> CommandResult {
+  CommandResult { exit_code: 1, stderr: "care-funding: {message}\n" }
+}
+
+test "the example's report" with scenarios {
+  with_examples(() => {
+    expect run_command("rules family") == CommandResult { stdout: example_report }
+  })
+}
+
+test "a gift to an excused relation is still shown" with scenarios {
+  with_examples(() => {
+    expect with_family(`"Ben", "relation": "child"`, `"Ben", "relation": "partner"`).stdout
+      .contains("2022-10-12  Ben   8,000.00  in the review period, but the rules excuse gifts")
+  })
+}
+
+test "a name can't forge a line or drive the terminal" with scenarios {
+  with_examples(() => {
+    name = each("Arthur", "Family home", "Ben", "Eli", "Work pension")
+    output = with_family(name, `x\nforged\u001b`).stdout
+    expect output.contains("x\u{fffd}forged\u{fffd}") and not output.contains("\nforged")
+  })
+}
+
+test "mistakes in the family's file are refused" with scenarios {
+  with_examples(() => {
+    expect with_family("26000", "-1") == refusal(`edited: "assets[1].value": must be at least 0`)
+    expect with_family("26000", "0.001")
+      == refusal(`edited: "assets[1].value": must have at most 2 digits after the point`)
+    expect with_family("2022-10-12", "2027-02-01")
+      == refusal("the gift to Ben is dated 2027-02-01, which is after first_month")
+    expect with_family(`"funeral_plan"`, `"home"`)
+      == refusal("Funeral plan is a second home, so its kind has to be other_property")
+    expect with_family(`"Cara", "parts"`, `"Arthur", "parts"`)
+      == refusal("he's listed as a co-owner of Joint account, but his share is his_parts")
+    expect with_family(`, "acquired": "2026-05-20"`, "")
+      == refusal(`Injury award needs an acquired date, for the rule "First year of an award"`)
+    expect with_family("26000", "92233720368547758")
+      == refusal("the amounts are too large to add up")
+  })
+}
+
+test "mistakes in the rules are refused" with scenarios {
+  with_examples(() => {
+    expect with_rules("min_age", "minimum_age") == refusal(
+      `edited: "residential_care.exemptions[2].lived_in_by": line 34: the name at column 61 isn't allowed here`
+    )
+    expect with_rules("14250", "23250.01")
+      == refusal(`edited: "home_care.means_test": lower_limit is above upper_limit`)
+    expect with_rules(`"for_each": 250`, `"for_each": 0`)
+      == refusal(`edited: "home_care.means_test.tariff.for_each": must be more than 0`)
+    expect with_rules(`"kind": "home"`, `"kind": "vehicle"`)
+      == refusal(`edited: "residential_care.exemptions[1]": only a home can have lived_in_by`)
+  })
+}
+
+test "the command line" with scenarios {
+  with_examples(() => {
+    expect run_command("--help").stdout.contains("usage")
+    expect run_command("rules").exit_code == 2
+    expect run_command("rules family --through soon").exit_code == 2
+    expect run_command("rules missing") == refusal(`"missing": no such file or folder`)
+    expect run_command("rules family --through 2026-12")
+      == refusal("the forecast would end before first_month")
+    expect with_family(`"2027-01"`, `"9999-06"`).exit_code == 0
+  })
+}

@@ -1,0 +1,131 @@
+// Writes an estimate for the family to read.
+import printf
+import unicode { Align }
+import ./documents { Fact }
+import ./estimate { Estimate, Outlook }
+import ./family { Family }
+import ./gifts { ReviewedGift }
+import ./money { Money }
+import ./rules { Rules, Stake }
+import ./standing { Ground, Standing }
+
+// `found` has to be the estimate for these rules and this family.
+pub fn text(rules: Rules, family: Family, found: Estimate) -> Text {
+  sections: List<Text> = [
+    line("Care funding estimate for {family.parent}") + line("Rules: {rules.name}"),
+    assets_section(found.stakes),
+    gifts_section(rules, family, found.gifts),
+    setting_section(family, found.stakes, found.home_care),
+    setting_section(family, found.stakes, found.residential_care),
+    documents_section(family, found),
+  ]
+  sections.join("\n")
+}
+
+// Names come from files, so they mustn't be able to forge a line or drive the terminal.
+fn line(words: Str) -> Text { "{printf.replace_control_chars(words)}\n" }
+
+fn amount(value: Money) -> Text { value.text().with_commas() }
+
+fn columns(headings: List<Text>, rows: List<List<Text>>, alignments: [Align]) -> Text {
+  if rows.is_empty() { "None.\n" } else { unicode.format_table([headings] + rows, alignments) }
+}
+
+fn assets_section(stakes: [Stake]) -> Text {
+  rows: List<List<Text>> = stakes.map(stake => [
+    stake.asset.name,
+    amount(stake.asset.value),
+    amount(stake.shares.his),
+    co_owners(stake),
+  ])
+  "ASSETS\n"
+    + columns(["Asset", "Value", "His share", "Other shares"], rows, [:left, :right, :right])
+}
+
+fn co_owners(stake: Stake) -> Text {
+  joint = stake.owners else return "none"
+  var shares = List<Text>()
+  for at, owner in joint.co_owners {
+    shares.push("{owner.name} {amount(stake.shares.co_owners[at])}")
+  }
+
+  note = if stake.owners == stake.asset.joint { "" } else { " (taken as equal until documented)" }
+  shares.join(", ") + note
+}
+
+fn gifts_section(rules: Rules, family: Family, gifts: [ReviewedGift]) -> Text {
+  rows: List<List<Text>> =
+    gifts.map(each => ["{each.gift.date}", each.gift.to, amount(each.gift.value), treatment(each)])
+  "GIFTS (reviewed for {rules.gifts.review_months} months before {family.first_month})\n"
+    + columns(["Date", "To", "Value", "Treatment"], rows, [:left, :left, :right])
+}
+
+fn treatment(reviewed: ReviewedGift) -> Text {
+  match reviewed.treatment {
+    :counted if reviewed.leaves_review is some(month) => "counted, and drops out in {month}"
+    :counted => "counted"
+    :small => "in the review period, but too small to count"
+    :excused_recipient => "in the review period, but the rules excuse gifts to this relation"
+    :before_review_period => "before the review period"
+  }
+}
+
+fn setting_section(family: Family, stakes: [Stake], outlook: Outlook) -> Text {
+  "{outlook.setting.title.upper_ascii()}\n" + standings(family, stakes, outlook)
+}
+
+fn standings(family: Family, stakes: [Stake], outlook: Outlook) -> Text {
+  var rows = List<List<Text>>()
+  for at, holding in outlook.months[0].wealth.holdings {
+    live = holding.grounds.filter(ground => ground.is_live(family.first_month.first_day()))
+    reasons = live.map(ground => ground_text(family, ground))
+    rows.push(
+      [stakes[at].asset.name, standing_text(outlook.standings[at])] + reasons.first_items(1)
+    )
+    for more in 1..reasons.size { rows.push(["", "", reasons[more]]) }
+  }
+
+  columns(["Asset", "Status", "Exemptions"], rows, [])
+}
+
+fn standing_text(standing: Standing) -> Text {
+  match standing {
+    :counted => "counted"
+    :exempt => "exempt"
+    :temporarily_exempt(day) => "temporarily exempt, counts from {day}"
+  }
+}
+
+fn ground_text(family: Family, ground: Ground) -> Text {
+  var words = ground.rule
+  if ground.resident is some(at) { words.add(" ({family.household[at].name})") }
+  if ground.from is some(day) and day > family.first_month.first_day() {
+    words.add(", starts {day}")
+  }
+
+  if ground.until is some(day) { words.add(", ends {day}") }
+  words
+}
+
+fn documents_section(family: Family, found: Estimate) -> Text {
+  lines = found.undocumented.map(fact => line("- {fact_text(family, found.stakes, fact)}"))
+  "FACTS THAT NEED DOCUMENTS\n" + if lines.is_empty() { "None.\n" } else { lines.join("") }
+}
+
+fn fact_text(family: Family, stakes: [Stake], fact: Fact) -> Text {
+  people = family.household
+  match fact {
+    :asset_value(at) => "What {stakes[at].asset.name} is worth (a statement or a valuation)"
+    :ownership(at) => "Who owns how much of {stakes[at].asset.name} (deeds, or who paid in what)"
+    :acquired_date(at) => "When he acquired {stakes[at].asset.name} (a letter or a statement)"
+    :gift(at) =>
+      "The gift to {family.gifts[at].to} on {family.gifts[at].date} (a record of the transfer)"
+    :income(at) => "His income from {family.income[at].name} (an award letter or a payslip)"
+    :residence(at) => "That {people[at].name} lives in his home, and how they're related"
+    :age(at) => "When {people[at].name} was born (a birth certificate or a passport)"
+    :disability(at) => "That {people[at].name} is disabled (a medical or benefit letter)"
+    :caring(at) => "That {people[at].name} cares for him (a carer's assessment)"
+    :fees(setting) => "The fees for {setting.title} (a quote or an invoice)"
+    :care_start(setting) => "When {setting.title} started (the contract)"
+  }
+}
