@@ -1,6 +1,16 @@
 Care funding estimate for Arthur
 Rules: Example County (made up, and not any real place's rules)
 
+SUMMARY
+In home care: self-funded in 2027-01.
+  Help starts in 2028-05.
+  When the forecast ends in 2046-12, he gets partial help.
+In residential care: self-funded in 2027-01.
+  Help starts in 2027-08.
+  Help STOPS in 2028-09.
+  Help starts in 2030-07.
+  When the forecast ends in 2046-12, he gets maximum help.
+
 ASSETS
 Asset               Value  His share  Other shares
 Savings         26,000.00  26,000.00  none
@@ -23,6 +33,10 @@ Injury award   temporarily exempt, counts from 2027-05-20  First year of an awar
 Funeral plan   exempt                                      Prepaid funeral
 Family home    exempt                                      He lives there
 
+Month    Band          Counted assets  Counted gifts   He pays    Help  Why
+2027-01  self-funded        32,000.00       8,000.00  1,400.00    0.00  his capital is over the limit
+2028-05  partial help       22,760.00           0.00    661.55  738.45  his assets have run down
+
 RESIDENTIAL CARE
 Asset          Status                                      Exemptions
 Savings        counted
@@ -32,6 +46,15 @@ Funeral plan   exempt                                      Prepaid funeral
 Family home    temporarily exempt, counts from 2028-08-14  First 12 weeks, ends 2027-03-26
                                                            Older relative at home (Cara), starts 2036-02-03
                                                            Child at home (Eli), ends 2028-08-14
+
+Month    Band          Counted assets  Counted gifts   He pays      Help  Why
+2027-01  self-funded        32,000.00       8,000.00  4,800.00      0.00  his capital is over the limit
+2027-08  partial help       12,990.00       8,000.00  1,486.91  3,313.09  his assets have run down
+2027-11  maximum help       12,639.27           0.00  1,370.00  3,430.00  the gift to Ben has left the review period; his assets have run down
+2028-09  self-funded        95,972.61           0.00  4,800.00      0.00  Family home is no longer exempt
+2030-07  partial help       20,512.61           0.00  1,482.58  3,317.42  his assets have run down
+2036-03  maximum help            0.00           0.00  1,370.00  3,430.00  Family home has become exempt; his assets have run down
+From 2028-12, he'd have to sell or borrow against Family home.
 
 FACTS THAT NEED DOCUMENTS
 - What Joint account is worth (a statement or a valuation)

@@ -16,6 +16,7 @@ data Options {
   rules: cli.File,
   family: cli.File,
   through: YearMonth?,  // the forecast's last month, which by default makes it 20 years long
+  monthly: Bool,        // list every month, and not just those in which the band changes
 }
 
 Options is cli.Cli {
@@ -42,7 +43,7 @@ fn run(options: Options) -> Text {
   rules = load<Rules>(options.rules)
   family = load<Family>(options.family)
   last_month = options.through else default_last_month(family.first_month)
-  report.text(rules, family, estimate.of(rules, family, last_month))
+  report.text(rules, family, estimate.of(rules, family, last_month), options.monthly)
 }
 
 fn main() -> u8 {

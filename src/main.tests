@@ -40,6 +40,29 @@ test "a gift to an excused relation is still shown" with scenarios {
   })
 }
 
+test "--monthly lists every month" with scenarios {
+  with_examples(() => {
+    output = run_command("rules family --monthly --through 2027-03").stdout
+    rows = output.lines()
+      .filter(row => row.starts_with("2027-02"))
+      .map(row => row.words().list().join(" "))
+    expect rows == [
+      "2027-02 self-funded 31,110.00 8,000.00 1,400.00 0.00 0.00",
+      "2027-02 self-funded 28,570.00 8,000.00 4,800.00 0.00 0.00",
+    ]
+  })
+}
+
+test "the report warns of costs that he can't pay" with scenarios {
+  with_examples(() => {
+    // In residential care his 37,000 lasts for ten months, and the gift counts for one more.
+    output = with_family(`"2022-10-12", "value": 8000`, `"2022-11-12", "value": 80000`).stdout
+    expect output.contains(
+      "In 1 month, his income and counted assets don't cover his costs. The first is 2027-11, by 730.00."
+    )
+  })
+}
+
 test "a name can't forge a line or drive the terminal" with scenarios {
   with_examples(() => {
     name = each("Arthur", "Family home", "Ben", "Eli", "Work pension")

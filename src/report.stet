@@ -1,34 +1,27 @@
 // Writes an estimate for the family to read.
-import printf
-import unicode { Align }
 import ./documents { Fact }
 import ./estimate { Estimate, Outlook }
 import ./family { Family }
+import ./forecast_report
 import ./gifts { ReviewedGift }
-import ./money { Money }
+import ./layout { amount, columns, line }
 import ./rules { Rules, Stake }
 import ./standing { Ground, Standing }
 
 // `found` has to be the estimate for these rules and this family.
-pub fn text(rules: Rules, family: Family, found: Estimate) -> Text {
+pub fn text(rules: Rules, family: Family, found: Estimate, is_monthly: Bool = false) -> Text {
   sections: List<Text> = [
     line("Care funding estimate for {family.parent}") + line("Rules: {rules.name}"),
+    "SUMMARY\n"
+      + forecast_report.summary(found.home_care)
+      + forecast_report.summary(found.residential_care),
     assets_section(found.stakes),
     gifts_section(rules, family, found.gifts),
-    setting_section(family, found.stakes, found.home_care),
-    setting_section(family, found.stakes, found.residential_care),
+    setting_section(family, found.stakes, found.home_care, is_monthly),
+    setting_section(family, found.stakes, found.residential_care, is_monthly),
     documents_section(family, found),
   ]
   sections.join("\n")
-}
-
-// Names come from files, so they mustn't be able to forge a line or drive the terminal.
-fn line(words: Str) -> Text { "{printf.replace_control_chars(words)}\n" }
-
-fn amount(value: Money) -> Text { value.text().with_commas() }
-
-fn columns(headings: List<Text>, rows: List<List<Text>>, alignments: [Align]) -> Text {
-  if rows.is_empty() { "None.\n" } else { unicode.format_table([headings] + rows, alignments) }
 }
 
 fn assets_section(stakes: [Stake]) -> Text {
@@ -70,8 +63,13 @@ fn treatment(reviewed: ReviewedGift) -> Text {
   }
 }
 
-fn setting_section(family: Family, stakes: [Stake], outlook: Outlook) -> Text {
-  "{outlook.setting.title.upper_ascii()}\n" + standings(family, stakes, outlook)
+fn setting_section(family: Family, stakes: [Stake], outlook: Outlook, is_monthly: Bool) -> Text {
+  var parts: List<Text> = [
+    standings(family, stakes, outlook),
+    forecast_report.details(family, stakes, outlook),
+  ]
+  if is_monthly { parts.push(forecast_report.every_month(outlook)) }
+  "{outlook.setting.title.upper_ascii()}\n" + parts.join("\n")
 }
 
 fn standings(family: Family, stakes: [Stake], outlook: Outlook) -> Text {

@@ -1,0 +1,116 @@
+// The parts of the report that describe one setting's forecast.
+import ./bands { Refusal }
+import ./changes { Cause }
+import ./estimate { Outlook }
+import ./family { Family }
+import ./forecast { Month }
+import ./layout { amount, columns, line }
+import ./rules { Stake }
+
+// Capital that hovers at the limit can turn help on and off every few months.
+const turns_in_summary = 4
+
+// Gives his band now, and the months in which help starts and stops.
+pub fn summary(outlook: Outlook) -> Text {
+  first = outlook.months[0]
+  last = outlook.months[outlook.months.size - 1]
+  var sentences: List<Text> = [
+    "In {outlook.setting.title}: {first.funding.band.title} in {first.month}.",
+  ]
+
+  turns = outlook.changes.filter(change => change.from is :self_funded or change.to is :self_funded)
+  for turn in turns.first_items(turns_in_summary) {
+    verb = if turn.to is :self_funded { "STOPS" } else { "starts" }
+    sentences.push("Help {verb} in {outlook.months[turn.at].month}.")
+  }
+
+  if turns.size > turns_in_summary {
+    sentences.push(
+      "It starts or stops {(turns.size - turns_in_summary).with_noun("more time", "more times")}."
+    )
+  }
+
+  if last.funding.refusal is some(refusal) {
+    sentences.push(
+      "When the forecast ends in {last.month}, he gets no help, as {refusal_text(refusal)}."
+    )
+  } else {
+    sentences.push("When the forecast ends in {last.month}, he gets {last.funding.band.title}.")
+  }
+
+  line(sentences[0]) + sentences[1..].map(sentence => line("  {sentence}")).join("")
+}
+
+table refusal_text(refusal: Refusal) -> Str {
+  :capital_over_limit       => "his capital is over the limit"
+  :income_over_limit        => "his income is over the limit"
+  :contribution_covers_fees => "his own contribution covers the fees"
+}
+
+// Lists the first month and each change of band, and then warns of trouble in paying.
+pub fn details(family: Family, stakes: [Stake], outlook: Outlook) -> Text {
+  first = outlook.months[0]
+  var rows: List<List<Text>> = [
+    figures(first) + [first.funding.refusal.map(refusal => refusal_text(refusal)) else ""],
+  ]
+  for change in outlook.changes {
+    why = change.causes.map(cause => cause_text(family, stakes, cause)).join("; ")
+    rows.push(figures(outlook.months[change.at]) + [why])
+  }
+
+  month_table(rows, "Why") + sales(stakes, outlook.months) + shortfalls(outlook.months)
+}
+
+pub fn every_month(outlook: Outlook) -> Text {
+  month_table(outlook.months.map(row => figures(row) + [amount(row.shortfall)]), "Shortfall")
+}
+
+fn month_table(rows: List<List<Text>>, last_heading: Str) -> Text {
+  headings: List<Text> = [
+    "Month",
+    "Band",
+    "Counted assets",
+    "Counted gifts",
+    "He pays",
+    "Help",
+    last_heading,
+  ]
+  columns(headings, rows, [:left, :left, :right, :right, :right, :right])
+}
+
+fn figures(row: Month) -> List<Text> {
+  amounts = [row.counted_assets, row.counted_gifts, row.funding.he_pays, row.funding.help]
+  labels: List<Text> = ["{row.month}", row.funding.band.title]
+  labels + amounts.map(value => amount(value))
+}
+
+fn cause_text(family: Family, stakes: [Stake], cause: Cause) -> Text {
+  match cause {
+    :exemption_ended(at) => "{stakes[at].asset.name} is no longer exempt"
+    :income_saved => "he has saved income"
+    :exemption_began(at) => "{stakes[at].asset.name} has become exempt"
+    :gift_left_review(at) => "the gift to {family.gifts[at].to} has left the review period"
+    :assets_spent => "his assets have run down"
+  }
+}
+
+fn sales(stakes: [Stake], months: [Month]) -> Text {
+  var warnings = ""
+  for at, stake in stakes {
+    if stake.asset.kind.liquidity is :at_hand { continue }
+    reduced =
+      months.find_where(row => row.wealth.holdings[at].balance < stake.shares.his) else continue
+    month = months[reduced - 1].month
+    warnings.add(line("From {month}, he'd have to sell or borrow against {stake.asset.name}."))
+  }
+
+  warnings
+}
+
+fn shortfalls(months: [Month]) -> Text {
+  first = months.first_where(row => row.shortfall > 0) else return ""
+  count = months.count(row => row.shortfall > 0).with_noun("month", "months")
+  line(
+    "In {count}, his income and counted assets don't cover his costs. The first is {first.month}, by {amount(first.shortfall)}."
+  )
+}
