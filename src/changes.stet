@@ -1,10 +1,12 @@
 // Finds the months in which the band changes, and says why it does.
+import time { Date }
 import ./bands { Band }
 import ./forecast { Month, Scenario }
+import ./standing { classify }
 
 // An asset is named by its position among the holdings, and a gift by its position among the gifts.
 pub type Cause =
-  | exemption_ended(asset: Size)
+  | exemption_ended(asset: Size, on: Date)
   | income_saved
   | exemption_began(asset: Size)
   | gift_left_review(gift: Size)
@@ -52,7 +54,9 @@ fn why_it_rose(before: Month, after: Month) -> List<Cause> {
   var causes = List<Cause>()
   for at, holding in after.wealth.holdings {
     if holding.counted(after.month.first_day()) > holding.counted(before.month.first_day()) {
-      causes.push(:exemption_ended(at))
+      :temporarily_exempt(end) = classify(holding.grounds, before.month.first_day())
+        else panic("it was exempt, and counts a month later")
+      causes.push(:exemption_ended(at, end))
     }
   }
 

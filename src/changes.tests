@@ -1,6 +1,6 @@
 import ./estimate
 import ./family { Family, Income }
-import ./samples { asset, gift, month, plain_family, plain_rules, resident }
+import ./samples { asset, day, gift, month, plain_family, plain_rules, resident }
 
 // In residential care he spends 4,000 a month while he has more than 20,000.
 fn in_residential_care(family: Family) -> List<Change> {
@@ -13,7 +13,12 @@ test "help starts, is taken away when the home counts, and comes back" {
   family = Family { ..plain_family(), assets: [asset(:home, 40_000), asset(:savings, 24_000)] }
   expect in_residential_care(family) == [
     Change { at: 1, from: :self_funded, to: :partial_help, causes: [:assets_spent] },
-    Change { at: 3, from: :partial_help, to: :self_funded, causes: [:exemption_ended(1)] },
+    Change {
+      at: 3,
+      from: :partial_help,
+      to: :self_funded,
+      causes: [:exemption_ended(1, day("2027-04-01"))],
+    },
     Change { at: 13, from: :self_funded, to: :partial_help, causes: [:assets_spent] },
   ]
 }

@@ -86,7 +86,7 @@ fn figures(row: Month) -> List<Text> {
 
 fn cause_text(family: Family, stakes: [Stake], cause: Cause) -> Text {
   match cause {
-    :exemption_ended(at) => "{stakes[at].asset.name} is no longer exempt"
+    :exemption_ended(at, day) => "{stakes[at].asset.name} counts from {day}"
     :income_saved => "he has saved income"
     :exemption_began(at) => "{stakes[at].asset.name} has become exempt"
     :gift_left_review(at) => "the gift to {family.gifts[at].to} has left the review period"

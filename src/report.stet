@@ -12,9 +12,7 @@ import ./standing { Ground, Standing }
 pub fn text(rules: Rules, family: Family, found: Estimate, is_monthly: Bool = false) -> Text {
   sections: List<Text> = [
     line("Care funding estimate for {family.parent}") + line("Rules: {rules.name}"),
-    "SUMMARY\n"
-      + forecast_report.summary(found.home_care)
-      + forecast_report.summary(found.residential_care),
+    summary_section(found),
     assets_section(found.stakes),
     gifts_section(rules, family, found.gifts),
     setting_section(family, found.stakes, found.home_care, is_monthly),
@@ -22,6 +20,13 @@ pub fn text(rules: Rules, family: Family, found: Estimate, is_monthly: Bool = fa
     documents_section(family, found),
   ]
   sections.join("\n")
+}
+
+fn summary_section(found: Estimate) -> Text {
+  "SUMMARY\n"
+    + forecast_report.summary(found.home_care)
+    + forecast_report.summary(found.residential_care)
+    + "Each month is judged on its first day, so a change may really come during the month before.\n"
 }
 
 fn assets_section(stakes: [Stake]) -> Text {
