@@ -1,0 +1,62 @@
+#!/bin/sh
+# Runs the built program, $PROGRAM, on a very large family and on the longest forecast.
+set -eu
+
+means_test='{"lower_limit": 10000, "upper_limit": 20000, "income_allowance": 0}'
+cat > rules.json <<END
+{
+  "name": "Plain rules",
+  "gifts": {"review_months": 60},
+  "home_care": {"means_test": $means_test, "exemptions": []},
+  "residential_care": {
+    "means_test": $means_test,
+    "exemptions": [{"name": "First year", "kind": "savings", "after_care_starts": {"months": 12}}]
+  }
+}
+END
+
+# Prints $1 copies of $2, with commas between them.
+copies() {
+  awk -v count="$1" -v item="$2" 'BEGIN { for (i = 1; i <= count; i++) print (i > 1 ? "," : "") item }'
+}
+
+# Writes a family with $1 joint accounts, of which he owns 100 each, and $1 gifts of 1.
+write_family() {
+  joint='{"his_parts": 1, "co_owners": [{"name": "Ann", "parts": 2}]}'
+  care='{"monthly_fees": 10000, "monthly_living_costs": 0}'
+  cat > family.json <<END
+{
+  "parent": "Arthur",
+  "first_month": "2027-01",
+  "assets": [$(copies "$1" '{"name": "Account", "kind": "savings", "value": 300, "joint": '"$joint}")],
+  "gifts": [$(copies "$1" '{"to": "Ben", "relation": "child", "date": "2026-01-01", "value": 1}')],
+  "income": [],
+  "household": [],
+  "home_care": $care,
+  "residential_care": $care
+}
+END
+}
+
+expect_count() {
+  found=$(grep -c -- "$2" out) || true
+  [ "$found" = "$1" ] || { echo "expected $1 lines with '$2', but found $found"; exit 1; }
+}
+
+# He has 1,000,000, and spends 10,000 a month until 20,000 is left. That takes 98 months, which in
+# residential care come after a year's exemption.
+write_family 10000
+"$PROGRAM" rules.json family.json > out
+expect_count 1 'Help starts in 2035-03'
+expect_count 1 'Help STOPS in 2028-01'
+expect_count 1 'Help starts in 2036-03'
+expect_count 10000 'Ben  *1.00  counted'
+
+write_family 20
+"$PROGRAM" rules.json family.json --through 9999-12 --monthly > out
+expect_count 2 '^9999-12  maximum help'
+
+code=0
+"$PROGRAM" rules.json missing.json > out 2>&1 || code=$?
+[ "$code" = 1 ]
+expect_count 1 'no such file or folder'
