@@ -1,0 +1,33 @@
+import ./estimate
+import ./family { Gift }
+import ./samples { month, plain_family }
+
+test "every gift is printed, whatever the rules make of it" (rules: Rules, drawn: List<Gift>) {
+  var family = Family { ..plain_family(), first_month: month("9999-12") }
+  for at, gift in drawn { family.gifts.push(Gift { ..gift, to: "recipient-{at}-" }) }
+
+  found = estimate.of(rules, family, family.first_month) catch e {
+    expect e is estimate.Problem(:amounts_too_large)
+    expect drawn.sum(gift => i128(gift.value.units)) + 400_000 > Int.max_value()
+    return
+  }
+
+  rows = text(rules, family, found).lines().map(row => "{row}")
+  for gift in family.gifts {
+    expect rows.any(
+      row => row.starts_with("{gift.date}  {gift.to}") and row.contains(amount(gift.value))
+    )
+  }
+}
+
+// It starts late in the calendar, so that few of the drawn dates are refused as being in the
+// future.
+test "any entries are refused or reported, and never panic" (rules: Rules, drawn: Family) {
+  var family = Family { ..drawn, first_month: month("9998-01") }
+  for edit asset in family.assets {
+    asset.acquired = asset.acquired else family.first_month.first_day()
+  }
+
+  found = estimate.of(rules, family, month("9999-12")) catch _ { return }
+  expect text(rules, family, found, is_monthly: true).contains("9999-12")
+}
