@@ -16,3 +16,16 @@ The spec names no country, so these were decided here. Each could move the month
 5. We're never told that he gets help while what counts is over the limit, or refused help that the rules give.
 6. The forecast neither loses nor invents money, and never spends an asset while it's exempt.
 7. Every change of band is shown, in the month that it happens.
+
+## Other rules
+- Each month is judged on its first day, and its band holds for the whole month. The values that are entered are taken as those of the first month's first day, with every listed gift already gone from them.
+- The review period reaches back from that day, and includes the day that it reaches.
+- An odd cent of a joint asset goes to the owner who lost most by rounding, and in a tie to him.
+- Care that hasn't started is taken to start on the first month's first day.
+- An exemption covers the whole of every asset of its kind. To exempt only a part, or one car of two, enter the rest as another kind.
+- Exemptions that meet or overlap count as one. One that starts later, as when a relative turns 60, is forecast too.
+- Costs are paid from income, then saved income, then savings, investments and compensation, then other assets, and last the home. Within each group they go in the order listed. Only his own share is spent.
+- Spare income is saved, and always counts. Income that the means test ignores is still his to spend.
+- Costs that his income and counted assets can't cover are shown as a shortfall, which isn't carried forward as a debt.
+- A resident's papers are asked for only if an exemption rests on them, now or later. A gift's are asked for whenever it's in the review period.
+- These are refused: a second home; a co-owner with the parent's name; a gift, birth, acquisition or start of care after the first month; a missing `acquired` date that a rule needs; and amounts that could add up to more than about 92 thousand trillion.
