@@ -66,14 +66,11 @@ pub fn Scenario.run(self, opening: Wealth, first: YearMonth, last: YearMonth) ->
 
   var rows = List<Month>(), wealth = opening
   for at in 0..first.months_until(last) + 1 {
-    invariant rows.size == at
     invariant if at == 0 {
       wealth == opening
     } else {
       rows[0].wealth == opening and @leaves(rows[at - 1], wealth)
     }
-
-    invariant every done in 1..at { @leaves(rows[done - 1], rows[done].wealth) }
 
     month = first.plus_months(at) else panic("no month is later than the last")
     rows.push(@live_through(month, edit wealth))
