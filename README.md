@@ -102,8 +102,8 @@ Proved, for every input that gets an answer:
   Nothing exempt is spent, and costs go unpaid only when nothing that counts is left.
 - The changes that are found in a forecast are exactly the months whose band differs from the one before.
 
-Only tested: that each setting's limits, fees, income and gifts reach its forecast, and its
-classifications and changes reach the estimate; the order of spending; the reasons for a refusal or a
-change; the facts that need documents; which entries are refused; and the printed report. Whole
-forecasts are compared with a slow model on generated families. That the amounts can be added up without
-overflow is checked at run time.
+Only tested: that each setting's rules, start of care, fees, income and gifts reach its forecast, and
+that its classifications and changes reach the estimate; the order of spending; the reasons for a
+refusal or a change; the facts that need documents; which entries are refused; and the printed report.
+Whole forecasts are compared with a slow model on generated families. That the amounts can be added up
+without overflow is checked at run time.

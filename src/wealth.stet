@@ -28,6 +28,12 @@ pub fn Wealth.counted(self, day: Date) -> Amount {
   @saved_income + @holdings.sum(holding => holding.counted(day))
 }
 
+// Says that nothing that counts is left.
+pub spec fn Wealth.is_spent(self, day: Date) -> Bool {
+  @saved_income == 0
+    and @holdings.all(holding => holding.balance == 0 or is_exempt(holding.grounds, day))
+}
+
 // Says that nothing exempt was spent, and that no holding grew or changed its exemptions.
 pub spec fn spares_exempt(before: Wealth, after: Wealth, day: Date) -> Bool {
   after.holdings.size == before.holdings.size and every at, holding in before.holdings {
@@ -42,9 +48,7 @@ pub spec fn spares_exempt(before: Wealth, after: Wealth, day: Date) -> Bool {
 pub fn Wealth.settle(edit self, income: Amount, costs: Amount, day: Date) -> Amount {
   claim @total() == (old self).total() + income.units - (costs - result).units
   claim spares_exempt(old self, self, day)
-  claim if result > 0 {
-    @saved_income == 0 and @holdings.all(holding => holding.counted(day) == 0)
-  }
+  claim if result > 0 { @is_spent(day) }
 
   claim result <= max(costs - income, 0)
 
