@@ -4,7 +4,7 @@ import ./bands { MeansTest }
 import ./exemptions { Exemption }
 import ./family { Asset, AssetKind, Setting }
 import ./gifts { GiftRules }
-import ./shares { Joint, Shares, is_fair }
+import ./shares { Joint, Shares }
 
 pub data SettingRules { means_test: MeansTest, exemptions: List<Exemption> }
 
@@ -32,17 +32,16 @@ pub fn Rules.of_setting(self, setting: Setting) -> read SettingRules {
   }
 }
 
-// Says that the shares add up, and that his is the fraction that the rules accept.
+// Says that the shares add up, and that each owner has the fraction that the rules accept.
 pub spec fn Rules.is_divided(self, stake: Stake) -> Bool {
   value = stake.asset.value
-  joint =
-    stake.asset.joint else return stake.shares.his == value and stake.shares.co_owners.size == 0
-  stake.shares.his + stake.shares.co_owners.sum() == value
-    and if joint.documented or not @equal_shares_unless_documented.has(stake.asset.kind) {
-      is_fair(stake.shares.his, value, joint.his_parts, joint.all_parts())
-    } else {
-      is_fair(stake.shares.his, value, 1, 1 + joint.co_owners.size)
-    }
+  shares = stake.shares
+  stated = stake.asset.joint
+    else return stake.owners is none and shares.his == value and shares.co_owners.size == 0
+  accepted = stake.owners else return false
+  is_believed = stated.documented or not @equal_shares_unless_documented.has(stake.asset.kind)
+  (if is_believed { accepted == stated } else { accepted.is_equal_split_of(stated) })
+    and accepted.is_divided(value, shares)
 }
 
 pub fn Rules.stake(self, asset: Asset) -> Stake {
