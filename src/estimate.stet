@@ -5,7 +5,7 @@ import ./documents { Fact }
 import ./exemptions { applies, circumstances }
 import ./family { Family, Setting }
 import ./forecast { Month, Scenario }
-import ./gifts { ReviewedGift, is_in_review }
+import ./gifts { ReviewedGift }
 import ./rules { Rules, Stake }
 import ./standing { Standing, classify, is_exempt }
 import ./wealth { Holding, Wealth }
@@ -48,13 +48,8 @@ pub fn of(rules: Rules, family: Family, last_month: YearMonth) -> Estimate {
     every stake in result.stakes { rules.is_divided(stake) }
   }
 
-  // No gift is left out, and none inside the review period is called too old.
   claim if succeeds {
-    result.gifts.size == family.gifts.size and every at, gift in family.gifts {
-      result.gifts[at].gift == gift
-        and (result.gifts[at].treatment is not :before_review_period)
-          == is_in_review(rules.gifts, gift, family.first_month)
-    }
+    rules.gifts.is_reviewed(family.gifts, family.first_month, result.gifts)
   }
 
   claim if succeeds {

@@ -32,7 +32,41 @@ pub spec fn counts(rules: GiftRules, gift: Gift, month: YearMonth) -> Bool {
     and not rules.excused_recipients.has(gift.relation)
 }
 
+// Says that the treatment is true of the gift. One that's small and also excused may have either.
+spec fn is_treated(rules: GiftRules, gift: Gift, month: YearMonth, treatment: Treatment) -> Bool {
+  is_recent = is_in_review(rules, gift, month)
+  match treatment {
+    :counted => counts(rules, gift, month)
+    :small => is_recent and gift.value <= rules.small_gift_limit
+    :excused_recipient => is_recent and rules.excused_recipients.has(gift.relation)
+    :before_review_period => not is_recent
+  }
+}
+
+// Says that `end` is the first month whose review period doesn't reach the gift.
+spec fn is_review_end(rules: GiftRules, gift: Gift, end: YearMonth?) -> Bool {
+  every month: YearMonth {
+    is_in_review(rules, gift, month)
+      == if end is some(first_out) { month < first_out } else { true }
+  }
+}
+
+// Says that every gift is listed, with whether it counts in `month` and when it drops out.
+pub spec fn GiftRules.is_reviewed(
+  self,
+  gifts: [Gift],
+  month: YearMonth,
+  listed: [ReviewedGift],
+) -> Bool {
+  listed.size == gifts.size and every at, gift in gifts {
+    listed[at].gift == gift
+      and is_treated(self, gift, month, listed[at].treatment)
+      and is_review_end(self, gift, listed[at].leaves_review)
+  }
+}
+
 pub fn GiftRules.treatment(self, gift: Gift, month: YearMonth) -> Treatment {
+  claim is_treated(self, gift, month, result)
   claim (result is not :before_review_period) == is_in_review(self, gift, month)
   claim (result is :counted) == counts(self, gift, month)
 
@@ -43,11 +77,7 @@ pub fn GiftRules.treatment(self, gift: Gift, month: YearMonth) -> Treatment {
 
 // Every gift is listed, so that a mistyped date or a wrong rule can't hide one.
 pub fn GiftRules.review(self, gifts: [Gift], month: YearMonth) -> List<ReviewedGift> {
-  claim result.size == gifts.size
-  claim every at, gift in gifts {
-    result[at].gift == gift
-      and (result[at].treatment is not :before_review_period) == is_in_review(self, gift, month)
-  }
+  claim @is_reviewed(gifts, month, result)
 
   gifts.map(gift => ReviewedGift {
     gift,
@@ -58,9 +88,7 @@ pub fn GiftRules.review(self, gifts: [Gift], month: YearMonth) -> List<ReviewedG
 
 // Returns the first month whose review period doesn't reach the gift.
 pub fn GiftRules.leaves_review(self, gift: Gift) -> YearMonth? {
-  claim every month: YearMonth {
-    is_in_review(self, gift, month) == if result is some(end) { month < end } else { true }
-  }
+  claim is_review_end(self, gift, result)
 
   gift.date.year_month().plus_months(Int(@review_months) + 1)
 }
