@@ -22,6 +22,7 @@ The spec names no country, so these were decided here. Each could move the month
 - The review period reaches back from that day, and includes the day that it reaches.
 - An odd cent of a joint asset goes to the owner who lost most by rounding, and in a tie to him.
 - Care that hasn't started is taken to start on the first month's first day.
+- A period of months ends on the same day of a later month, or on that month's last day if it's too short, and the asset counts from that day. Likewise, someone born on 29 February has their birthday on the 28th in other years.
 - An exemption covers the whole of every asset of its kind. To exempt only a part, or one car of two, enter the rest as another kind.
 - Exemptions that meet or overlap count as one. One that starts later, as when a relative turns 60, is forecast too.
 - Costs are paid from income, then saved income, then savings, investments and compensation, then other assets, and last the home. Within each group they go in the order listed. Only his own share is spent.

@@ -1,6 +1,6 @@
 // Local exemptions, and the periods for which they cover an asset.
 import json { Json }
-import time { Date }
+import time { Date, epoch_day, month_length }
 import ./family { Asset, AssetKind, Family, Relation, Resident, Setting }
 import ./standing { Ground, is_before, is_exempt }
 
@@ -39,36 +39,56 @@ NoAcquiredDate is Shown {
   fn text(self) -> Text { "{@asset} needs an acquired date, for the rule \"{@rule}\"" }
 }
 
+// The claims count the time that has passed, where the code works out end dates. Keep the two
+// apart, so that a slip in one can't change the other.
+
+// A month is complete on the same day of the next one, or on its last day if it has no such day.
+spec fn whole_months(start: Date, day: Date) -> Int {
+  is_complete = day.day >= start.day or day.day == month_length(day.year, day.month)
+  (day.year - start.year) * 12 + day.month - start.month - if is_complete { 0 } else { 1 }
+}
+
+spec fn Period.is_running(self, start: Date, day: Date) -> Bool {
+  match self {
+    :weeks(count) => epoch_day(day) - epoch_day(start) < 7 * Int(count)
+    :months(count) => whole_months(start, day) < count
+  }
+}
+
+spec fn is_at_least(age: u8, resident: Resident, day: Date) -> Bool {
+  whole_months(resident.born, day) >= 12 * Int(age)
+}
+
 // Returns the first day that's no longer in the period, or none if that's beyond the calendar.
 pub fn Period.end(self, start: Date) -> Date? {
+  claim every day: Date { is_before(day, result) == @is_running(start, day) }
+
   match self {
     :weeks(count) => start.plus_days(7 * Int(count))
     :months(count) => start.plus_months(count)
   }
 }
 
-fn birthday(resident: Resident, age: u8) -> Date? { resident.born.plus_months(12 * Int(age)) }
+fn birthday(resident: Resident, age: u8) -> Date? {
+  claim every day: Date {
+    is_before(day, result) == not is_at_least(age, resident, day)
+  }
+
+  resident.born.plus_months(12 * Int(age))
+}
 
 spec fn is_occupant(occupant: Occupant, resident: Resident, day: Date) -> Bool {
   occupant.relations.has(resident.relation)
     and (resident.disabled or not occupant.disabled)
     and (resident.carer or not occupant.carer)
-    and is_before(day, resident.moves_out)
-    and (if occupant.min_age is some(age) {
-      not is_before(day, birthday(resident, age))
-    } else {
-      true
-    })
-    and (if occupant.under_age is some(age) {
-      is_before(day, birthday(resident, age))
-    } else {
-      true
-    })
+    and not (resident.moves_out is some(date) and date <= day)
+    and not (occupant.min_age is some(least) and not is_at_least(least, resident, day))
+    and not (occupant.under_age is some(bound) and is_at_least(bound, resident, day))
 }
 
 spec fn is_within(period: Period?, start: Date?, day: Date) -> Bool {
   length = period else return true
-  start is some(date) and is_before(day, length.end(date))
+  start is some(date) and length.is_running(date, day)
 }
 
 // What an exemption means, one day at a time.

@@ -46,6 +46,32 @@ test "age limits turn on the birthday" {
   expect home([older_child], [resident(:child, "1968-06-15")], "2028-06-15") == :exempt
 }
 
+test "someone born on 29 February has their birthday on the 28th, except in a leap year" {
+  leapling = resident(:child, "2012-02-29")
+  under_18 = while_lived_in(Occupant { relations: [:child], under_age: 18 })
+  under_16 = while_lived_in(Occupant { relations: [:child], under_age: 16 })
+  expect home([under_18], [leapling]) == :temporarily_exempt(day("2030-02-28"))
+  expect home([under_16], [leapling]) == :temporarily_exempt(day("2028-02-29"))
+
+  adult = while_lived_in(Occupant { relations: [:child], min_age: 18 })
+  expect home([adult], [leapling], "2030-02-27") == :counted
+  expect home([adult], [leapling], "2030-02-28") == :exempt
+}
+
+test "a period of months that ends in a shorter month ends on its last day" {
+  expect Period.months(6).end(day("2026-08-31")) == day("2027-02-28")
+  expect Period.months(6).end(day("2027-08-30")) == day("2028-02-29")
+  expect Period.months(1).end(day("2027-03-31")) == day("2027-04-30")
+
+  // A short month on the way doesn't move the end.
+  expect Period.months(2).end(day("2027-01-31")) == day("2027-03-31")
+}
+
+test "a period of weeks counts 29 February" {
+  expect Period.weeks(1).end(day("2027-02-22")) == day("2027-03-01")
+  expect Period.weeks(1).end(day("2028-02-22")) == day("2028-02-29")
+}
+
 test "a child who turns 60 in the first weeks keeps the home exempt" {
   expect home([first_weeks, older_child], [resident(:child, "1967-03-26")]) == :exempt
   expect home([first_weeks, older_child], [resident(:child, "1967-03-27")])
