@@ -15,6 +15,7 @@ pub data Outlook {
   setting: Setting,
   standings: List<Standing>,  // on the first day of the first month
   months: List<Month>,        // never empty
+  closing: Wealth,            // what's left after the last month's costs
   changes: List<Change>,
 }
 
@@ -118,13 +119,10 @@ fn outlook(
     care: family.care(setting),
   }
 
-  months = scenario.run(Wealth { holdings }, family.first_month, last_month)
-  Outlook {
-    setting,
-    standings: holdings.map(each => classify(each.grounds, family.first_month.first_day())),
-    changes: changes.find(scenario, months),
-    months,
-  }
+  standings = holdings.map(each => classify(each.grounds, family.first_month.first_day()))
+  var wealth = Wealth { holdings }
+  months = scenario.run(edit wealth, family.first_month, last_month)
+  Outlook { setting, standings, changes: changes.find(scenario, months), months, closing: wealth }
 }
 
 // No sum in a forecast can be more than all that he has and earns, plus a month's costs.

@@ -48,11 +48,14 @@ pub spec fn Scenario.leaves(self, row: Month, next: Wealth) -> Bool {
     and (row.shortfall == 0 or next.is_spent(row.month.first_day()))
 }
 
-// The result is empty if `last` is before `first`.
-pub fn Scenario.run(self, opening: Wealth, first: YearMonth, last: YearMonth) -> List<Month> {
+// Leaves `wealth` as it is after the last month. The result is empty if `last` is before `first`.
+pub fn Scenario.run(self, edit wealth: Wealth, first: YearMonth, last: YearMonth) -> List<Month> {
   claim result.size == max(first.months_until(last) + 1, 0)
   claim every at, row in result { first.months_until(row.month) == at and @is_assessed(row) }
-  claim if result.size > 0 { result[0].wealth == opening }
+  claim if result.size > 0 {
+    result[0].wealth == old wealth and @leaves(result[result.size - 1], wealth)
+  }
+
   claim every at in 1..result.size { @leaves(result[at - 1], result[at].wealth) }
 
   // Whatever went before, he isn't promised help while an asset over the limit has no exemption.
@@ -65,12 +68,12 @@ pub fn Scenario.run(self, opening: Wealth, first: YearMonth, last: YearMonth) ->
     }
   }
 
-  var rows = List<Month>(), wealth = opening
+  var rows = List<Month>()
   for at in 0..first.months_until(last) + 1 {
     invariant if at == 0 {
-      wealth == opening
+      wealth == old wealth
     } else {
-      rows[0].wealth == opening and @leaves(rows[at - 1], wealth)
+      rows[0].wealth == old wealth and @leaves(rows[at - 1], wealth)
     }
 
     month = first.plus_months(at) else panic("no month is later than the last")

@@ -14,7 +14,8 @@ const plain = Scenario {
 fn savings(balance: Amount) -> Holding { Holding { balance, grounds: [] } }
 
 fn half_year(scenario: Scenario, holdings: [Holding]) -> List<Month> {
-  scenario.run(Wealth { holdings }, month("2027-01"), month("2027-06"))
+  var wealth = Wealth { holdings }
+  scenario.run(edit wealth, month("2027-01"), month("2027-06"))
 }
 
 fn capital(rows: [Month]) -> List<Amount> { rows.map(row => row.counted_capital()) }
@@ -50,5 +51,6 @@ test "income that the test ignores still adds to his savings" {
 }
 
 test "a forecast can reach the end of the calendar" {
-  expect plain.run(Wealth { holdings: [] }, month("9999-11"), month("9999-12")).size == 2
+  var wealth = Wealth { holdings: [] }
+  expect plain.run(edit wealth, month("9999-11"), month("9999-12")).size == 2
 }

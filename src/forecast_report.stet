@@ -58,7 +58,7 @@ pub fn details(family: Family, stakes: [Stake], outlook: Outlook) -> Text {
     rows.push(figures(outlook.months[change.at]) + [why])
   }
 
-  month_table(rows, "Why") + sales(stakes, outlook.months) + shortfalls(outlook.months)
+  month_table(rows, "Why") + sales(stakes, outlook) + shortfalls(outlook.months)
 }
 
 pub fn every_month(outlook: Outlook) -> Text {
@@ -94,14 +94,16 @@ fn cause_text(family: Family, stakes: [Stake], cause: Cause) -> Text {
   }
 }
 
-fn sales(stakes: [Stake], months: [Month]) -> Text {
+fn sales(stakes: [Stake], outlook: Outlook) -> Text {
   var warnings = ""
   for at, stake in stakes {
     if stake.asset.kind.liquidity is :at_hand { continue }
-    reduced =
-      months.find_where(row => row.wealth.holdings[at].balance < stake.shares.his) else continue
-    month = months[reduced - 1].month
-    warnings.add(line("From {month}, he'd have to sell or borrow against {stake.asset.name}."))
+    if outlook.closing.holdings[at].balance == stake.shares.his { continue }
+
+    // The sale comes in the last month that starts with his whole share.
+    row = outlook.months.last_where(each => each.wealth.holdings[at].balance == stake.shares.his)
+      else panic("the first month starts with his whole share")
+    warnings.add(line("From {row.month}, he'd have to sell or borrow against {stake.asset.name}."))
   }
 
   warnings

@@ -63,6 +63,14 @@ test "the report warns of costs that he can't pay" with scenarios {
   })
 }
 
+test "the report warns of a sale in the forecast's last month" with scenarios {
+  with_examples(() => {
+    warning = "From 2028-12, he'd have to sell or borrow against Family home."
+    expect run_command("rules family --through 2028-12").stdout.contains(warning)
+    expect not run_command("rules family --through 2028-11").stdout.contains("have to sell")
+  })
+}
+
 test "a name can't forge a line or drive the terminal" with scenarios {
   with_examples(() => {
     name = each("Arthur", "Family home", "Ben", "Eli", "Work pension")
