@@ -50,11 +50,20 @@ spec fn qualifies(test: MeansTest, capital: Int, income: Int, fees: Int) -> Bool
     and due(test, capital, income) < fees
 }
 
+spec fn Refusal.is_true(self, test: MeansTest, capital: Int, income: Int, fees: Int) -> Bool {
+  match self {
+    :capital_over_limit => capital > test.upper_limit.units
+    :income_over_limit => test.income_limit is some(limit) and income > limit.units
+    :contribution_covers_fees => due(test, capital, income) >= fees
+  }
+}
+
 pub spec fn Funding.follows(self, test: MeansTest, capital: Int, income: Int, fees: Int) -> Bool {
   is_helped = qualifies(test, capital, income, fees)
   (@band is not :self_funded) == is_helped
     and (@band is :maximum_help) == (is_helped and capital <= test.lower_limit.units)
     and (@refusal is none) == is_helped
+    and (if @refusal is some(reason) { reason.is_true(test, capital, income, fees) })
     and @help.units == (if is_helped { fees - due(test, capital, income) } else { 0 })
     and @he_pays.units == fees - @help.units
 }

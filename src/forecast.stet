@@ -5,7 +5,7 @@ import ./family { Care, Gift, Income }
 import ./gifts { GiftRules, counts }
 import ./money { Amount }
 import ./standing { is_exempt }
-import ./wealth { Wealth, spares_exempt }
+import ./wealth { Wealth, spares_exempt, spends_in_order }
 
 // All that stays the same from month to month.
 pub data Scenario {
@@ -45,6 +45,7 @@ pub spec fn Scenario.leaves(self, row: Month, next: Wealth) -> Bool {
   paid = row.funding.he_pays.units + @care.monthly_living_costs.units - row.shortfall.units
   next.total() == row.wealth.total() + @income.sum(source => source.monthly.units) - paid
     and spares_exempt(row.wealth, next, row.month.first_day())
+    and spends_in_order(row.wealth, next, row.month.first_day())
     and (row.shortfall == 0 or next.is_spent(row.month.first_day()))
 }
 

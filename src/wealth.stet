@@ -43,11 +43,24 @@ pub spec fn spares_exempt(before: Wealth, after: Wealth, day: Date) -> Bool {
   }
 }
 
+// Says that a holding was drawn on only once the saved income, and each holding before it that
+// counts, had run out.
+pub spec fn spends_in_order(before: Wealth, after: Wealth, day: Date) -> Bool {
+  after.holdings.size == before.holdings.size and every at, holding in before.holdings {
+    if after.holdings[at].balance < holding.balance {
+      after.saved_income == 0 and every earlier in 0..at {
+        after.holdings[earlier].balance == 0 or is_exempt(after.holdings[earlier].grounds, day)
+      }
+    }
+  }
+}
+
 // Saves what's left of the income, or pays the rest of the costs from whatever counts on that day.
 // Returns the part of the costs that couldn't be paid.
 pub fn Wealth.settle(edit self, income: Amount, costs: Amount, day: Date) -> Amount {
   claim @total() == (old self).total() + income.units - (costs - result).units
   claim spares_exempt(old self, self, day)
+  claim spends_in_order(old self, self, day)
   claim if result > 0 { @is_spent(day) }
 
   claim result <= max(costs - income, 0)
