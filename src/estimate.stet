@@ -1,13 +1,14 @@
 // The library's entry point: `estimate.of(rules, family, last_month)`.
-import time { Date, YearMonth }
+import time { YearMonth }
 import ./changes { Change }
 import ./documents { Fact }
-import ./exemptions { applies, circumstances }
+import ./exemptions { circumstances }
 import ./family { Family, Setting }
 import ./forecast { Month, Scenario }
 import ./gifts { ReviewedGift }
+import ./promises { Terms }
 import ./rules { Rules, Stake }
-import ./standing { Standing, classify, is_exempt }
+import ./standing { Standing, classify }
 import ./wealth { Holding, Wealth }
 
 // How things would go in one setting. Its standings and holdings are in the order of the stakes.
@@ -54,8 +55,15 @@ pub fn of(rules: Rules, family: Family, last_month: YearMonth) -> Estimate {
   }
 
   claim if succeeds {
-    starts_from(result.home_care, result.stakes, rules, family, :home_care)
-      and starts_from(result.residential_care, result.stakes, rules, family, :residential_care)
+    Terms { rules, family, setting: :home_care }.are_met(
+      result.home_care, result.stakes, last_month,
+    )
+  }
+
+  claim if succeeds {
+    Terms { rules, family, setting: :residential_care }.are_met(
+      result.residential_care, result.stakes, last_month,
+    )
   }
 
   family.check()
@@ -73,27 +81,6 @@ pub fn of(rules: Rules, family: Family, last_month: YearMonth) -> Estimate {
   Estimate { stakes, gifts, home_care, residential_care, undocumented }
 }
 
-// Says that the forecast starts with only his shares, each exempt on just the days that the rules
-// of this setting give.
-spec fn starts_from(
-  outlook: Outlook,
-  stakes: [Stake],
-  rules: Rules,
-  family: Family,
-  setting: Setting,
-) -> Bool {
-  first = outlook.months.first() else return false
-  facts = circumstances(family, setting)
-  first.wealth.saved_income == 0
-    and first.wealth.holdings.size == stakes.size
-    and every at, holding in first.wealth.holdings {
-      holding.balance == stakes[at].shares.his and every day: Date {
-        is_exempt(holding.grounds, day) == rules.of_setting(setting).exemptions
-          .any(rule => applies(rule, stakes[at].asset, facts, day))
-      }
-    }
-}
-
 fn outlook(
   rules: Rules,
   family: Family,
@@ -102,7 +89,9 @@ fn outlook(
   last_month: YearMonth,
 ) -> Outlook {
   proved require family.first_month <= last_month
-  claim if succeeds { starts_from(result, stakes, rules, family, setting) }
+  claim if succeeds {
+    Terms { rules, family, setting }.are_met(result, stakes, last_month)
+  }
 
   local = rules.of_setting(setting)
   facts = circumstances(family, setting)

@@ -5,7 +5,7 @@ import ./family { Care, Gift, Income }
 import ./gifts { GiftRules, counts }
 import ./money { Amount }
 import ./standing { is_exempt }
-import ./wealth { Wealth, spares_exempt, spends_in_order }
+import ./wealth { Wealth, has_same_grounds, spares_exempt, spends_in_order }
 
 // All that stays the same from month to month.
 pub data Scenario {
@@ -59,6 +59,9 @@ pub fn Scenario.run(self, edit wealth: Wealth, first: YearMonth, last: YearMonth
 
   claim every at in 1..result.size { @leaves(result[at - 1], result[at].wealth) }
 
+  // The exemptions that he starts with hold for the whole forecast.
+  claim every row in result { has_same_grounds(old wealth, row.wealth) }
+
   // Whatever went before, he isn't promised help while an asset over the limit has no exemption.
   claim every row in result {
     every holding in row.wealth.holdings {
@@ -71,6 +74,7 @@ pub fn Scenario.run(self, edit wealth: Wealth, first: YearMonth, last: YearMonth
 
   var rows = List<Month>()
   for at in 0..first.months_until(last) + 1 {
+    invariant has_same_grounds(old wealth, wealth)
     invariant if at == 0 {
       wealth == old wealth
     } else {

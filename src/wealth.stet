@@ -34,6 +34,11 @@ pub spec fn Wealth.is_spent(self, day: Date) -> Bool {
     and @holdings.all(holding => holding.balance == 0 or is_exempt(holding.grounds, day))
 }
 
+pub spec fn has_same_grounds(before: Wealth, after: Wealth) -> Bool {
+  after.holdings.size == before.holdings.size
+    and every at, holding in before.holdings { after.holdings[at].grounds == holding.grounds }
+}
+
 // Says that nothing exempt was spent, and that no holding grew or changed its exemptions.
 pub spec fn spares_exempt(before: Wealth, after: Wealth, day: Date) -> Bool {
   after.holdings.size == before.holdings.size and every at, holding in before.holdings {

@@ -1,0 +1,99 @@
+// What `estimate.of` promises about one setting. None of this is built. It starts from what the
+// family entered, and not from the code's `of_setting`, `care`, `care_start` or `circumstances`, so
+// that a slip in one of those can't change the promise too.
+import time { Date, YearMonth }
+import ./estimate { Outlook }
+import ./exemptions { Circumstances, applies }
+import ./family { Asset, Care, Family, Setting }
+import ./forecast { Scenario }
+import ./rules { Rules, SettingRules, Stake }
+import ./standing { is_exempt }
+import ./wealth { Wealth }
+
+// All that one setting's outlook is judged by.
+pub spec data Terms { rules: Rules, family: Family, setting: Setting }
+
+spec fn Terms.local(self) -> SettingRules {
+  if @setting is :home_care { @rules.home_care } else { @rules.residential_care }
+}
+
+spec fn Terms.care(self) -> Care {
+  if @setting is :home_care { @family.home_care } else { @family.residential_care }
+}
+
+spec fn Terms.scenario(self) -> Scenario {
+  Scenario {
+    means_test: @local().means_test,
+    gift_rules: @rules.gifts,
+    gifts: @family.gifts,
+    income: @family.income,
+    care: @care(),
+  }
+}
+
+// Says that some rule of this setting exempts the asset on that day.
+spec fn Terms.exempts(self, asset: Asset, day: Date) -> Bool {
+  care_start = @care().started else @family.first_month.first_day()
+  facts = Circumstances { household: @family.household, care_start }
+  @local().exemptions.any(rule => applies(rule, asset, facts, day))
+}
+
+// Says that there's a holding for each stake, which is exempt on just the days that the rules give.
+pub spec fn Terms.governs(self, wealth: Wealth, stakes: [Stake]) -> Bool {
+  wealth.holdings.size == stakes.size and every at, holding in wealth.holdings {
+    every day: Date {
+      is_exempt(holding.grounds, day) == @exempts(stakes[at].asset, day)
+    }
+  }
+}
+
+// Says that the forecast has each month from the first through the last, once and in order.
+pub spec fn Terms.runs_through(self, outlook: Outlook, last_month: YearMonth) -> Bool {
+  outlook.months.size == @family.first_month.months_until(last_month) + 1
+    and every at, row in outlook.months { @family.first_month.months_until(row.month) == at }
+}
+
+// Says that the forecast starts with his shares, and nothing else.
+pub spec fn starts_from(outlook: Outlook, stakes: [Stake]) -> Bool {
+  first = outlook.months.first() else return false
+  first.wealth.saved_income == 0
+    and first.wealth.holdings.size == stakes.size
+    and every at, holding in first.wealth.holdings { holding.balance == stakes[at].shares.his }
+}
+
+// Says that every month is judged by this setting's exemptions, means test and fees.
+pub spec fn Terms.judges_each_month(self, outlook: Outlook, stakes: [Stake]) -> Bool {
+  every row in outlook.months {
+    @governs(row.wealth, stakes) and @scenario().is_assessed(row)
+  }
+}
+
+// Says that each month, including the last, leaves what it should for the next.
+pub spec fn Terms.accounts_for_each_month(self, outlook: Outlook) -> Bool {
+  last = outlook.months.last() else return false
+  @scenario().leaves(last, outlook.closing) and every at in 1..outlook.months.size {
+    @scenario().leaves(outlook.months[at - 1], outlook.months[at].wealth)
+  }
+}
+
+// Says that, whatever went before, he's promised no help in a month that starts with an asset that
+// is over the limit and that no rule exempts.
+pub spec fn Terms.promises_no_false_help(self, outlook: Outlook, stakes: [Stake]) -> Bool {
+  every row in outlook.months {
+    row.wealth.holdings.size == stakes.size and every at, holding in row.wealth.holdings {
+      if holding.balance > @local().means_test.upper_limit
+          and not @exempts(stakes[at].asset, row.month.first_day()) {
+        row.funding.help == 0 and row.funding.band is :self_funded
+      }
+    }
+  }
+}
+
+pub spec fn Terms.are_met(self, outlook: Outlook, stakes: [Stake], last_month: YearMonth) -> Bool {
+  outlook.setting == @setting
+    and @runs_through(outlook, last_month)
+    and starts_from(outlook, stakes)
+    and @judges_each_month(outlook, stakes)
+    and @accounts_for_each_month(outlook)
+    and @promises_no_false_help(outlook, stakes)
+}
