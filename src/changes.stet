@@ -19,17 +19,23 @@ pub data Change {
   causes: List<Cause>,
 }
 
-pub fn find(scenario: Scenario, months: [Month]) -> List<Change> {
-  claim every at in 1..months.size {
-    result.any(change => change.at == at)
+// Says that the changes are exactly the months whose band differs from the one before, each once
+// and in order.
+pub spec fn lists_changes(changes: [Change], months: [Month]) -> Bool {
+  (every at in 1..months.size {
+    changes.any(change => change.at == at)
       == (months[at].funding.band != months[at - 1].funding.band)
-  }
+  })
+    and (every change in changes {
+      1 <= change.at < months.size
+        and change.from == months[change.at - 1].funding.band
+        and change.to == months[change.at].funding.band
+    })
+    and every next in 1..changes.size { changes[next - 1].at < changes[next].at }
+}
 
-  claim every change in result {
-    1 <= change.at < months.size
-      and change.from == months[change.at - 1].funding.band
-      and change.to == months[change.at].funding.band
-  }
+pub fn find(scenario: Scenario, months: [Month]) -> List<Change> {
+  claim lists_changes(result, months)
 
   var found = List<Change>()
   for at in 1..months.size {

@@ -2,12 +2,13 @@
 // family entered, and not from the code's `of_setting`, `care`, `care_start` or `circumstances`, so
 // that a slip in one of those can't change the promise too.
 import time { Date, YearMonth }
+import ./changes { lists_changes }
 import ./estimate { Outlook }
 import ./exemptions { Circumstances, applies }
 import ./family { Asset, Care, Family, Setting }
 import ./forecast { Scenario }
 import ./rules { Rules, SettingRules, Stake }
-import ./standing { is_exempt }
+import ./standing { Standing, is_exempt }
 import ./wealth { Wealth }
 
 // All that one setting's outlook is judged by.
@@ -39,7 +40,7 @@ spec fn Terms.exempts(self, asset: Asset, day: Date) -> Bool {
 }
 
 // Says that there's a holding for each stake, which is exempt on just the days that the rules give.
-pub spec fn Terms.governs(self, wealth: Wealth, stakes: [Stake]) -> Bool {
+spec fn Terms.governs(self, wealth: Wealth, stakes: [Stake]) -> Bool {
   wealth.holdings.size == stakes.size and every at, holding in wealth.holdings {
     every day: Date {
       is_exempt(holding.grounds, day) == @exempts(stakes[at].asset, day)
@@ -47,14 +48,33 @@ pub spec fn Terms.governs(self, wealth: Wealth, stakes: [Stake]) -> Bool {
   }
 }
 
+// Says that the standing is true of the asset on the first day, and for as long as it says.
+spec fn Terms.is_standing(self, asset: Asset, standing: Standing) -> Bool {
+  today = @family.first_month.first_day()
+  match standing {
+    :counted => not @exempts(asset, today)
+    :exempt => every day: Date {
+      if today <= day { @exempts(asset, day) }
+    }
+    :temporarily_exempt(end) => today < end and not @exempts(asset, end) and every day: Date {
+      if today <= day < end { @exempts(asset, day) }
+    }
+  }
+}
+
+spec fn Terms.classifies_each_asset(self, outlook: Outlook, stakes: [Stake]) -> Bool {
+  outlook.standings.size == stakes.size
+    and every at, stake in stakes { @is_standing(stake.asset, outlook.standings[at]) }
+}
+
 // Says that the forecast has each month from the first through the last, once and in order.
-pub spec fn Terms.runs_through(self, outlook: Outlook, last_month: YearMonth) -> Bool {
+spec fn Terms.runs_through(self, outlook: Outlook, last_month: YearMonth) -> Bool {
   outlook.months.size == @family.first_month.months_until(last_month) + 1
     and every at, row in outlook.months { @family.first_month.months_until(row.month) == at }
 }
 
 // Says that the forecast starts with his shares, and nothing else.
-pub spec fn starts_from(outlook: Outlook, stakes: [Stake]) -> Bool {
+spec fn starts_from(outlook: Outlook, stakes: [Stake]) -> Bool {
   first = outlook.months.first() else return false
   first.wealth.saved_income == 0
     and first.wealth.holdings.size == stakes.size
@@ -62,14 +82,14 @@ pub spec fn starts_from(outlook: Outlook, stakes: [Stake]) -> Bool {
 }
 
 // Says that every month is judged by this setting's exemptions, means test and fees.
-pub spec fn Terms.judges_each_month(self, outlook: Outlook, stakes: [Stake]) -> Bool {
+spec fn Terms.judges_each_month(self, outlook: Outlook, stakes: [Stake]) -> Bool {
   every row in outlook.months {
     @governs(row.wealth, stakes) and @scenario().is_assessed(row)
   }
 }
 
 // Says that each month, including the last, leaves what it should for the next.
-pub spec fn Terms.accounts_for_each_month(self, outlook: Outlook) -> Bool {
+spec fn Terms.accounts_for_each_month(self, outlook: Outlook) -> Bool {
   last = outlook.months.last() else return false
   @scenario().leaves(last, outlook.closing) and every at in 1..outlook.months.size {
     @scenario().leaves(outlook.months[at - 1], outlook.months[at].wealth)
@@ -78,7 +98,7 @@ pub spec fn Terms.accounts_for_each_month(self, outlook: Outlook) -> Bool {
 
 // Says that, whatever went before, he's promised no help in a month that starts with an asset that
 // is over the limit and that no rule exempts.
-pub spec fn Terms.promises_no_false_help(self, outlook: Outlook, stakes: [Stake]) -> Bool {
+spec fn Terms.promises_no_false_help(self, outlook: Outlook, stakes: [Stake]) -> Bool {
   every row in outlook.months {
     row.wealth.holdings.size == stakes.size and every at, holding in row.wealth.holdings {
       if holding.balance > @local().means_test.upper_limit
@@ -91,9 +111,11 @@ pub spec fn Terms.promises_no_false_help(self, outlook: Outlook, stakes: [Stake]
 
 pub spec fn Terms.are_met(self, outlook: Outlook, stakes: [Stake], last_month: YearMonth) -> Bool {
   outlook.setting == @setting
+    and @classifies_each_asset(outlook, stakes)
     and @runs_through(outlook, last_month)
     and starts_from(outlook, stakes)
     and @judges_each_month(outlook, stakes)
     and @accounts_for_each_month(outlook)
     and @promises_no_false_help(outlook, stakes)
+    and lists_changes(outlook.changes, outlook.months)
 }
