@@ -1,5 +1,5 @@
 // Lists the facts that an estimate rests on, and that the family has no papers for yet.
-import ./exemptions { Exemption, circumstances }
+import ./exemptions { Exemption, circumstances, is_undated }
 import ./family { Asset, Family, Setting }
 import ./rules { Rules }
 
@@ -20,6 +20,13 @@ pub type Fact =
 
 // `assets` are the family's, in the order of the stakes. No fact is listed twice.
 pub fn needed(rules: Rules, family: Family, assets: [Asset]) -> List<Fact> {
+  claim if fails {
+    any asset in assets {
+      is_undated(rules.home_care.exemptions, asset)
+        or is_undated(rules.residential_care.exemptions, asset)
+    }
+  }
+
   var facts = Set<Fact>()
   for at, asset in assets { facts.extend(about_asset(rules, asset, at)) }
 

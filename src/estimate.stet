@@ -2,11 +2,11 @@
 import time { YearMonth }
 import ./changes { Change }
 import ./documents { Fact }
-import ./exemptions { circumstances }
+import ./exemptions { circumstances, is_undated }
 import ./family { Family, Setting }
 import ./forecast { Month, Scenario }
 import ./gifts { ReviewedGift }
-import ./promises { Terms }
+import ./promises { Terms, is_refused, is_too_large }
 import ./rules { Rules, Stake }
 import ./standing { Standing, classify }
 import ./wealth { Holding, Wealth }
@@ -41,6 +41,8 @@ Problem is Shown {
 
 // Forecasts from the family's first month through `last_month`.
 pub fn of(rules: Rules, family: Family, last_month: YearMonth) -> Estimate {
+  claim fails == is_refused(rules, family, last_month)
+
   // Every asset is there once, and is divided as the rules say.
   claim if succeeds {
     is_permutation(result.stakes.map(stake => stake.asset), family.assets)
@@ -89,6 +91,7 @@ fn outlook(
   last_month: YearMonth,
 ) -> Outlook {
   proved require family.first_month <= last_month
+  claim fails == stakes.any(stake => is_undated(rules.of_setting(setting).exemptions, stake.asset))
   claim if succeeds {
     Terms { rules, family, setting }.are_met(result, stakes, last_month)
   }
@@ -116,6 +119,8 @@ fn outlook(
 
 // No sum in a forecast can be more than all that he has and earns, plus a month's costs.
 fn sums_fit(family: Family, last_month: YearMonth) -> Bool {
+  claim result == not is_too_large(family, last_month)
+
   months = family.first_month.months_until(last_month) + 1
   owned = family.assets.sum(asset => i128(asset.value.units))
   given = family.gifts.sum(gift => i128(gift.value.units))

@@ -103,9 +103,15 @@ pub spec fn applies(rule: Exemption, asset: Asset, facts: Circumstances, day: Da
     }
 }
 
+// Says that some rule can't be judged, since nobody said when he acquired the asset.
+pub spec fn is_undated(rules: [Exemption], asset: Asset) -> Bool {
+  asset.acquired is none
+    and rules.any(rule => rule.kind == asset.kind and rule.after_acquiring is not none)
+}
+
 // Lists the periods for which the rules exempt the asset, including past and future ones.
 pub fn grounds(rules: [Exemption], asset: Asset, facts: Circumstances) -> List<Ground> {
-  claim fails == rules.any(rule => lacks_date(rule, asset))
+  claim fails == is_undated(rules, asset)
   claim if succeeds {
     every day: Date {
       is_exempt(result, day) == rules.any(rule => applies(rule, asset, facts, day))

@@ -112,8 +112,27 @@ pub fn Family.care_start(self, setting: Setting) -> Date {
   @care(setting).started else @first_month.first_day()
 }
 
+spec fn Family.is_future(self, date: Date?) -> Bool {
+  date is some(day) and @first_month.last_day() < day
+}
+
+spec fn Family.shares_with_himself(self, asset: Asset) -> Bool {
+  asset.joint is some(joint) and joint.co_owners.any(owner => @is_parent(owner.name))
+}
+
+pub spec fn Family.has_mistake(self) -> Bool {
+  @assets.count(asset => asset.kind is :home) > 1
+    or @assets.any(asset => @shares_with_himself(asset) or @is_future(asset.acquired))
+    or @gifts.any(gift => @is_future(gift.date))
+    or @household.any(resident => @is_future(resident.born))
+    or @is_future(@home_care.started)
+    or @is_future(@residential_care.started)
+}
+
 // Fails with the first mistake that it finds.
 pub fn Family.check(self) {
+  claim fails == @has_mistake()
+
   if @assets.filter(asset => asset.kind is :home) is [_, second, ..] {
     fail Mistake.second_home(second.name)
   }
@@ -126,6 +145,7 @@ pub fn Family.check(self) {
     if asset.acquired is some(date) { @check_past("acquiring {asset.name}", date) }
   }
 
+  prove not @assets.any(asset => @shares_with_himself(asset))
   for gift in @gifts { @check_past("the gift to {gift.to}", gift.date) }
   for resident in @household { @check_past("the birth of {resident.name}", resident.born) }
   for setting in Setting.all {
@@ -136,5 +156,7 @@ pub fn Family.check(self) {
 fn Family.is_parent(self, name: Str) -> Bool { unicode.name_key(name) == unicode.name_key(@parent) }
 
 fn Family.check_past(self, what: Str, date: Date) {
+  claim fails == @is_future(date)
+
   if date.year_month() > @first_month { fail Mistake.in_the_future(what, date) }
 }

@@ -74,7 +74,6 @@ pub fn Scenario.run(self, edit wealth: Wealth, first: YearMonth, last: YearMonth
 
   var rows = List<Month>()
   for at in 0..first.months_until(last) + 1 {
-    invariant has_same_grounds(old wealth, wealth)
     invariant if at == 0 {
       wealth == old wealth
     } else {

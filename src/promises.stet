@@ -1,15 +1,38 @@
-// What `estimate.of` promises about one setting. None of this is built. It starts from what the
-// family entered, and not from the code's `of_setting`, `care`, `care_start` or `circumstances`, so
-// that a slip in one of those can't change the promise too.
+// What `estimate.of` promises. None of this is built. It starts from what the family entered, and
+// not from the code's `of_setting`, `care`, `care_start` or `circumstances`, so that a slip in one
+// of those can't change the promise too.
 import time { Date, YearMonth }
 import ./changes { lists_changes }
 import ./estimate { Outlook }
-import ./exemptions { Circumstances, applies }
+import ./exemptions { Circumstances, applies, is_undated }
 import ./family { Asset, Care, Family, Setting }
 import ./forecast { Scenario }
 import ./rules { Rules, SettingRules, Stake }
 import ./standing { Standing, is_exempt }
 import ./wealth { Wealth }
+
+// Says that all that he has, gave and will earn, with one month's costs, is too much for an Int.
+pub spec fn is_too_large(family: Family, last_month: YearMonth) -> Bool {
+  months = family.first_month.months_until(last_month) + 1
+  cents = family.assets.sum(asset => asset.value.units)
+    + family.gifts.sum(gift => gift.value.units)
+    + family.income.sum(source => source.monthly.units) * months
+  cents + max(monthly_cents(family.home_care), monthly_cents(family.residential_care))
+    > Int.max_value()
+}
+
+spec fn monthly_cents(care: Care) -> Int {
+  care.monthly_fees.units + care.monthly_living_costs.units
+}
+
+// These are the only reasons for giving no estimate.
+pub spec fn is_refused(rules: Rules, family: Family, last_month: YearMonth) -> Bool {
+  family.has_mistake()
+    or last_month < family.first_month
+    or is_too_large(family, last_month)
+    or family.assets.any(asset => is_undated(rules.home_care.exemptions, asset))
+    or family.assets.any(asset => is_undated(rules.residential_care.exemptions, asset))
+}
 
 // All that one setting's outlook is judged by.
 pub spec data Terms { rules: Rules, family: Family, setting: Setting }
