@@ -6,7 +6,7 @@ import ./exemptions { circumstances, is_undated }
 import ./family { Family, Setting }
 import ./forecast { Month, Scenario }
 import ./gifts { ReviewedGift }
-import ./promises { Terms, is_refused, is_too_large }
+import ./promises { Terms, is_in_spending_order, is_refused, is_too_large }
 import ./rules { Rules, Stake }
 import ./standing { Standing, classify }
 import ./wealth { Holding, Wealth }
@@ -43,9 +43,13 @@ Problem is Shown {
 pub fn of(rules: Rules, family: Family, last_month: YearMonth) -> Estimate {
   claim fails == is_refused(rules, family, last_month)
 
-  // Every asset is there once, and is divided as the rules say.
+  // Every asset is there once, in the order of spending, and is divided as the rules say.
   claim if succeeds {
     is_permutation(result.stakes.map(stake => stake.asset), family.assets)
+  }
+
+  claim if succeeds {
+    is_in_spending_order(result.stakes.map(stake => stake.asset))
   }
 
   claim if succeeds {

@@ -34,6 +34,21 @@ pub spec fn is_refused(rules: Rules, family: Family, last_month: YearMonth) -> B
     or family.assets.any(asset => is_undated(rules.residential_care.exemptions, asset))
 }
 
+// This repeats the tables in family.stet on purpose, so that a slip in a row is noticed.
+spec fn turn_to_be_spent(asset: Asset) -> Int {
+  match asset.kind {
+    :savings | :investments | :compensation => 1
+    :home => 3
+    else => 2
+  }
+}
+
+pub spec fn is_in_spending_order(assets: [Asset]) -> Bool {
+  every at in 1..assets.size {
+    turn_to_be_spent(assets[at - 1]) <= turn_to_be_spent(assets[at])
+  }
+}
+
 // All that one setting's outlook is judged by.
 pub spec data Terms { rules: Rules, family: Family, setting: Setting }
 
