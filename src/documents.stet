@@ -1,6 +1,7 @@
 // Lists the facts that an estimate rests on, and that the family has no papers for yet.
-import ./exemptions { Exemption, circumstances, is_undated }
-import ./family { Asset, Family, Setting }
+import ./document_promises { asks_about_resident, is_condition, is_needed, needs_gift_record }
+import ./exemptions { Exemption, Occupant, circumstances, is_undated }
+import ./family { Asset, Care, Family, Setting }
 import ./rules { Rules }
 
 // Each number is a position: of an asset among the estimate's stakes, or of a gift, an income or a
@@ -27,34 +28,86 @@ pub fn needed(rules: Rules, family: Family, assets: [Asset]) -> List<Fact> {
     }
   }
 
+  claim if succeeds {
+    every fact: Fact { result.has(fact) == is_needed(rules, family, assets, fact) }
+  }
+
+  claim if succeeds {
+    every fact in result { result.count_of(fact) == 1 }
+  }
+
   var facts = Set<Fact>()
-  for at, asset in assets { facts.extend(about_asset(rules, asset, at)) }
-
-  for at, gift in family.gifts {
-    is_reviewed = rules.gifts.treatment(gift, family.first_month) is not :before_review_period
-    if is_reviewed and not gift.documented { facts.add(:gift(at)) }
-  }
-
-  for at, source in family.income {
-    if not source.documented { facts.add(:income(at)) }
-  }
-
-  if assets.first_where(asset => asset.kind is :home) is some(home) {
-    for setting in Setting.all {
-      for rule in rules.of_setting(setting).exemptions {
-        facts.extend(about_residents(rule, home, family, setting))
-      }
+  for at, asset in assets {
+    invariant every fact: Fact {
+      facts.has(fact)
+        == (fact is :asset_value(each) | :ownership(each) | :acquired_date(each)
+          and each < at
+          and is_needed(rules, family, assets, fact))
     }
+
+    facts.extend(about_asset(rules, asset, at))
   }
 
-  for setting in Setting.all {
-    care = family.care(setting)
-    if care.documented { continue }
-    facts.add(:fees(setting))
-    if care.started is not none { facts.add(:care_start(setting)) }
+  facts.extend(about_gifts(rules, family))
+  facts.extend(about_income(family))
+  if assets.first_where(asset => asset.kind is :home) is some(home) {
+    facts.extend(about_household(rules, family, home, :home_care))
+    facts.extend(about_household(rules, family, home, :residential_care))
+  }
+
+  facts.extend(about_care(family.home_care, :home_care))
+  facts.extend(about_care(family.residential_care, :residential_care))
+  prove every fact: Fact { facts.has(fact) == is_needed(rules, family, assets, fact) } by {
+    cases fact
   }
 
   facts.keys()
+}
+
+fn about_gifts(rules: Rules, family: Family) -> List<Fact> {
+  claim every fact: Fact {
+    result.has(fact) == (fact is :gift(at) and needs_gift_record(rules, family, at))
+  }
+
+  var facts = List<Fact>()
+  for at, gift in family.gifts {
+    is_reviewed = rules.gifts.treatment(gift, family.first_month) is not :before_review_period
+    if is_reviewed and not gift.documented { facts.push(:gift(at)) }
+  }
+
+  facts
+}
+
+fn about_income(family: Family) -> List<Fact> {
+  claim every fact: Fact {
+    result.has(fact)
+      == (fact is :income(at) and family.income.get(at) is some(source) and not source.documented)
+  }
+
+  var facts = List<Fact>()
+  for at, source in family.income {
+    if not source.documented { facts.push(:income(at)) }
+  }
+
+  facts
+}
+
+fn about_care(care: Care, setting: Setting) -> List<Fact> {
+  if care.documented { return [] }
+  if care.started is none { [:fees(setting)] } else { [:fees(setting), :care_start(setting)] }
+}
+
+fn about_household(rules: Rules, family: Family, home: Asset, setting: Setting) -> List<Fact> {
+  claim if fails { is_undated(rules.of_setting(setting).exemptions, home) }
+  claim if succeeds {
+    every fact: Fact {
+      result.has(fact) == rules.of_setting(setting).exemptions
+        .any(rule => asks_about_resident(rule, home, family, family.care(setting), fact))
+    }
+  }
+
+  rules.of_setting(setting).exemptions
+    .flat_map(rule => about_residents(rule, home, family, setting))
 }
 
 fn about_asset(rules: Rules, asset: Asset, at: Size) -> List<Fact> {
@@ -71,19 +124,44 @@ fn about_asset(rules: Rules, asset: Asset, at: Size) -> List<Fact> {
 
 // A resident's papers only matter if the rule exempts the home on their account, now or later.
 fn about_residents(rule: Exemption, home: Asset, family: Family, setting: Setting) -> List<Fact> {
-  occupant = rule.lived_in_by else return []
-  var facts = List<Fact>()
-  for ground in exemptions.grounds([rule], home, circumstances(family, setting)) {
-    at = ground.resident else panic("a rule about an occupant rests on a resident")
-    if family.household[at].documented or not ground.is_live(family.first_month.first_day()) {
-      continue
+  claim if succeeds {
+    every fact: Fact {
+      result.has(fact) == asks_about_resident(rule, home, family, family.care(setting), fact)
     }
-
-    facts.push(:residence(at))
-    if occupant.min_age is not none or occupant.under_age is not none { facts.push(:age(at)) }
-    if occupant.disabled { facts.push(:disability(at)) }
-    if occupant.carer { facts.push(:caring(at)) }
   }
 
+  claim if fails { is_undated([rule], home) }
+
+  occupant = rule.lived_in_by else return []
+  today = family.first_month.first_day()
+  found = exemptions.grounds([rule], home, circumstances(family, setting))
+  var facts = List<Fact>()
+  for done, ground in found {
+    invariant every fact: Fact {
+      facts.has(fact) == found[..done].any(
+        each => each.resident is some(who)
+          and who < family.household.size
+          and not family.household[who].documented
+          and each.is_live(today)
+          and is_condition(occupant, who, fact)
+      )
+    }
+
+    at = ground.resident else panic("a rule about an occupant rests on a resident")
+    if not family.household[at].documented and ground.is_live(today) {
+      facts.append(conditions(occupant, at))
+    }
+  }
+
+  facts
+}
+
+fn conditions(occupant: Occupant, at: Size) -> List<Fact> {
+  claim every fact: Fact { result.has(fact) == is_condition(occupant, at, fact) }
+
+  var facts: List<Fact> = [:residence(at)]
+  if occupant.min_age is not none or occupant.under_age is not none { facts.push(:age(at)) }
+  if occupant.disabled { facts.push(:disability(at)) }
+  if occupant.carer { facts.push(:caring(at)) }
   facts
 }

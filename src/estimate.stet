@@ -1,6 +1,7 @@
 // The library's entry point: `estimate.of(rules, family, last_month)`.
 import time { YearMonth }
 import ./changes { Change }
+import ./document_promises { is_needed }
 import ./documents { Fact }
 import ./exemptions { circumstances, is_undated }
 import ./family { Family, Setting }
@@ -58,6 +59,13 @@ pub fn of(rules: Rules, family: Family, last_month: YearMonth) -> Estimate {
 
   claim if succeeds {
     rules.gifts.is_reviewed(family.gifts, family.first_month, result.gifts)
+  }
+
+  claim if succeeds {
+    every fact: Fact {
+      result.undocumented.has(fact)
+        == is_needed(rules, family, result.stakes.map(stake => stake.asset), fact)
+    }
   }
 
   claim if succeeds {

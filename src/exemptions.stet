@@ -103,6 +103,39 @@ pub spec fn applies(rule: Exemption, asset: Asset, facts: Circumstances, day: Da
     }
 }
 
+// Says that the rule would exempt the asset on that day because this one person lives there.
+pub spec fn rests_on(
+  rule: Exemption,
+  asset: Asset,
+  care_start: Date,
+  resident: Resident,
+  day: Date,
+) -> Bool {
+  rule.kind == asset.kind
+    and is_within(rule.after_care_starts, care_start, day)
+    and is_within(rule.after_acquiring, asset.acquired, day)
+    and rule.lived_in_by is some(occupant)
+    and is_occupant(occupant, resident, day)
+}
+
+// Says that the grounds name each resident on just the days when the rule rests on them.
+pub spec fn names_residents(
+  found: [Ground],
+  rule: Exemption,
+  asset: Asset,
+  facts: Circumstances,
+) -> Bool {
+  (every ground in found {
+    if ground.resident is some(at) { at < facts.household.size }
+  })
+    and every at, resident in facts.household {
+      every day: Date {
+        found.any(ground => ground.resident == at and ground.covers(day))
+          == rests_on(rule, asset, facts.care_start, resident, day)
+      }
+    }
+}
+
 // Says that some rule can't be judged, since nobody said when he acquired the asset.
 pub spec fn is_undated(rules: [Exemption], asset: Asset) -> Bool {
   asset.acquired is none
@@ -117,6 +150,8 @@ pub fn grounds(rules: [Exemption], asset: Asset, facts: Circumstances) -> List<G
       is_exempt(result, day) == rules.any(rule => applies(rule, asset, facts, day))
     }
   }
+
+  claim if succeeds and rules.size == 1 { names_residents(result, rules[0], asset, facts) }
 
   if rules.first_where(rule => lacks_date(rule, asset)) is some(rule) {
     fail NoAcquiredDate { asset: asset.name, rule: rule.name }
@@ -136,6 +171,7 @@ fn lacks_date(rule: Exemption, asset: Asset) -> Bool {
 fn Exemption.grounds(self, asset: Asset, facts: Circumstances) -> List<Ground> {
   proved require not lacks_date(self, asset)
   claim every day: Date { is_exempt(result, day) == applies(self, asset, facts, day) }
+  claim names_residents(result, self, asset, facts)
 
   if @kind != asset.kind { return [] }
 

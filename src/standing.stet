@@ -16,7 +16,11 @@ pub fn Ground.covers(self, day: Date) -> Bool {
 }
 
 // Says whether the ground covers today or any later day.
-pub fn Ground.is_live(self, today: Date) -> Bool { @covers(max(@from else today, today)) }
+pub fn Ground.is_live(self, today: Date) -> Bool {
+  claim result == any day: Date { today <= day and @covers(day) }
+
+  @covers(max(@from else today, today))
+}
 
 // An end that's none never comes.
 pub fn is_before(day: Date, end: Date?) -> Bool {
