@@ -1,197 +1,97 @@
 // Compares whole estimates with a slow model, which counts in cents and in days written as
 // numbers such as 20270131, and asks every rule again in every month.
 import time { Date }
-import ./bands { Band, MeansTest, Tariff }
+import ./bands { Band, MeansTest }
 import ./estimate { Outlook }
-import ./exemptions { Exemption, Occupant }
-import ./family { Asset, AssetKind, Care, Family, Gift, Income, Resident }
+import ./exemptions { Period }
+import ./family { Asset, Care, Family, Gift }
 import ./gifts { GiftRules }
-import ./money { Money }
 import ./rules { Rules, SettingRules }
-import ./samples { month }
-import ./shares { CoOwner, Joint }
+import ./worlds { World, forecast_months, two_years }
 
-// Few kinds, small amounts and nearby dates make the rules meet often.
-type Few = Int where 0 <= it <= 9
-type Kind = savings | vehicle | home
-
-// The first, second or 28th day of one of ten months.
-data Day { months: Few, day: Which }
-type Which = first | second | late
-
-data DrawnAsset { kind: Kind, value: Few, is_joint: Bool, acquired: Day }
-data DrawnGift { date: Day, value: Few, to_partner: Bool }
-data DrawnResident { is_partner: Bool, disabled: Bool, turns_18: Day, moves_out: Day? }
-type Needs = anyone | partner | adult | minor | disabled
-data DrawnRule { kind: Kind, needs: Needs?, care_months: Few?, acquired_months: Few? }
-
-data DrawnSetting {
-  lower: Few,
-  width: Few,
-  tariff: Few,
-  allowance: Few,
-  income_limit: Few?,
-  ignores_benefit: Bool,
-  exemptions: List<DrawnRule>,
-  fees: Few,
-  living_costs: Few,
-  started: Day?,
-}
-
-data World {
-  assets: List<DrawnAsset>,
-  gifts: List<DrawnGift>,
-  household: List<DrawnResident>,
-  pension: Few,
-  benefit: Few,
-  review_months: Few,
-  presumes_equal: Bool,
-  home_care: DrawnSetting,
-  residential_care: DrawnSetting,
-}
-
-fn Day.in_year(self, year: Int, first_month: Int = 1) -> Date {
-  day = match @day {
-    :first => 1
-    :second => 2
-    :late => 28
-  }
-
-  Date.of(year, first_month + @months, day) else panic("every month has that day")
-}
-
-fn Day.past(self) -> Date { @in_year(2026, 3) }
-
-fn Kind.real(self) -> AssetKind { AssetKind.from_name(@name) else panic("the names match") }
-
-fn DrawnRule.real(self) -> Exemption {
-  occupant = @needs.map(needs => Occupant {
-    relations: if needs is :partner { [:partner] } else { [:partner, :child] },
-    min_age: if needs is :adult { 18 } else { none },
-    under_age: if needs is :minor { 18 } else { none },
-    disabled: needs is :disabled,
-  })
-
-  Exemption {
-    name: "rule",
-    kind: @kind.real(),
-    lived_in_by: if @kind is :home { occupant } else { none },
-    after_care_starts: @care_months.map(count => exemptions.Period.months(u32(count))),
-    after_acquiring: @acquired_months.map(count => exemptions.Period.months(u32(count) * 2)),
+// This is right for the years that a world has.
+fn days_in(year: Int, month: Int) -> Int {
+  match month {
+    2 => if year % 4 == 0 { 29 } else { 28 }
+    4 | 6 | 9 | 11 => 30
+    else => 31
   }
 }
-
-fn DrawnSetting.rules(self) -> SettingRules {
-  means_test = MeansTest {
-    lower_limit: Money.units(@lower * 60),
-    upper_limit: Money.units((@lower + @width) * 60),
-    tariff: Tariff { for_each: 0.5, monthly: Money.units(@tariff) },
-    income_allowance: Money.units(@allowance * 5),
-    income_limit: @income_limit.map(limit => Money.units(limit * 20)),
-    ignored_income: if @ignores_benefit { [:benefit] } else { [] },
-  }
-
-  SettingRules { means_test, exemptions: @exemptions.map(rule => rule.real()) }
-}
-
-fn DrawnSetting.care(self) -> Care {
-  Care {
-    monthly_fees: Money.units(@fees * 30),
-    monthly_living_costs: Money.units(@living_costs * 5),
-    started: @started.map(day => day.past()),
-  }
-}
-
-fn World.rules(self) -> Rules {
-  Rules {
-    name: "drawn",
-    gifts: GiftRules {
-      review_months: u32(@review_months) * 2,
-      small_gift_limit: 1.2,
-      excused_recipients: [:partner],
-    },
-    equal_shares_unless_documented: if @presumes_equal { [:savings] } else { [] },
-    home_care: @home_care.rules(),
-    residential_care: @residential_care.rules(),
-  }
-}
-
-fn World.family(self) -> Family {
-  third = Joint { his_parts: 1, co_owners: [CoOwner { name: "Ann", parts: 2 }] }
-  first_home = @assets.find_where(drawn => drawn.kind is :home)
-  var assets = List<Asset>()
-  for at, drawn in @assets {
-    assets.push(Asset {
-      name: "asset {at}",
-      kind: if drawn.kind is :home and first_home != at {
-        :other_property
-      } else {
-        drawn.kind.real()
-      },
-      value: Money.units(drawn.value * 120),
-      joint: if drawn.is_joint { third } else { none },
-      acquired: drawn.acquired.past(),
-    })
-  }
-
-  Family {
-    parent: "Arthur",
-    first_month: month("2027-01"),
-    assets,
-    gifts: @gifts.map(drawn => Gift {
-      to: "Ann",
-      relation: if drawn.to_partner { :partner } else { :child },
-      date: drawn.date.past(),
-      value: Money.units(drawn.value * 60),
-    }),
-    income: [
-      Income { name: "Pension", kind: :pension, monthly: Money.units(@pension * 10) },
-      Income { name: "Benefit", kind: :benefit, monthly: Money.units(@benefit * 5) },
-    ],
-    household: @household.map(drawn => Resident {
-      name: "Beth",
-      relation: if drawn.is_partner { :partner } else { :child },
-      born: drawn.turns_18.in_year(2009),
-      disabled: drawn.disabled,
-      moves_out: drawn.moves_out.map(day => day.in_year(2027)),
-    }),
-    home_care: @home_care.care(),
-    residential_care: @residential_care.care(),
-  }
-}
-
-// The model starts here.
 
 fn number(date: Date, months_later: Int = 0) -> Int {
   months = date.year * 12 + date.month - 1 + months_later
-  months / 12 * 10_000 + (months % 12 + 1) * 100 + date.day
+  (year, month) = (months / 12, months % 12 + 1)
+  year * 10_000 + month * 100 + min(date.day, days_in(year, month))
+}
+
+fn list_days() -> List<Int> {
+  var days = List<Int>()
+  for year in 2026..2030 {
+    for month in 1..=12 {
+      for day in 1..=days_in(year, month) { days.push(year * 10_000 + month * 100 + day) }
+    }
+  }
+
+  days
+}
+
+// No world's exemption starts or ends after these days.
+const calendar: List<Int> = list_days()
+
+fn days_from(first: Int) -> [Int] { calendar[calendar.partition_point(day => day < first)..] }
+
+fn is_over(period: Period?, start: Date, today: Int) -> Bool {
+  match period {
+    none => false
+    some(:weeks(count)) => today >= days_from(number(start))[7 * count]
+    some(:months(count)) => today >= number(start, count)
+  }
 }
 
 fn is_exempt_on(today: Int, asset: Asset, rules: SettingRules, family: Family, care: Care) -> Bool {
   rules.exemptions.any(rule => {
     if rule.kind != asset.kind { return false }
-    care_start = care.started else Date { year: 2027, month: 1, day: 1 }
+    care_start = care.started else family.first_month.first_day()
     acquired = asset.acquired else panic("every drawn asset has the date")
-    if rule.after_care_starts is some(:months(n)) and today >= number(care_start, n) {
-      return false
-    }
-
-    if rule.after_acquiring is some(:months(n)) and today >= number(acquired, n) { return false }
+    if is_over(rule.after_care_starts, care_start, today) { return false }
+    if is_over(rule.after_acquiring, acquired, today) { return false }
     wanted = rule.lived_in_by else return true
     family.household.any(person => {
-      age = (today - number(person.born)) / 10_000
+      years = today / 10_000 - person.born.year
+      age = if today >= number(person.born, 12 * years) { years } else { years - 1 }
       wanted.relations.has(person.relation)
         and not (person.moves_out is some(date) and today >= number(date))
         and not (wanted.min_age is some(least) and age < least)
         and not (wanted.under_age is some(bound) and age >= bound)
         and not (wanted.disabled and not person.disabled)
+        and not (wanted.carer and not person.carer)
     })
   })
 }
 
-fn his_cents(asset: Asset, rules: Rules) -> Int {
-  if asset.joint is none { return asset.value.units }
-  asset.value.units / if rules.equal_shares_unless_documented.has(asset.kind) { 2 } else { 3 }
+// His share comes first. Each odd cent goes to whoever is furthest below their exact share.
+fn shares_in_cents(asset: Asset, rules: Rules) -> List<Int> {
+  value = asset.value.units
+  joint = asset.joint else return [value]
+  var parts: List<Int> = [joint.his_parts] + joint.co_owners.map(owner => owner.parts)
+  if rules.equal_shares_unless_documented.has(asset.kind) and not joint.documented {
+    parts = List.filled(parts.size, 1)
+  }
+
+  whole = parts.sum()
+  var shares = parts.map(part => value * part / whole)
+  while shares.sum() < value {
+    var furthest = 0
+    for at in 1..parts.size {
+      if value * (parts[at] - parts[furthest]) > whole * (shares[at] - shares[furthest]) {
+        furthest = at
+      }
+    }
+
+    shares[furthest] += 1
+  }
+
+  shares
 }
 
 fn gift_cents(gift: Gift, rules: GiftRules, today: Int) -> Int {
@@ -203,9 +103,11 @@ fn help_cents(test: MeansTest, capital: Int, income: Int, fees: Int) -> Int {
   if capital > test.upper_limit.units { return 0 }
   if test.income_limit is some(limit) and income > limit.units { return 0 }
 
-  tariff = test.tariff else panic("every drawn test has a tariff")
   var help = fees - max(income - test.income_allowance.units, 0)
-  for _ in test.lower_limit.units..capital by 50 { help -= tariff.monthly.units }
+  if test.tariff is some(tariff) {
+    for _ in test.lower_limit.units..capital by 50 { help -= tariff.monthly.units }
+  }
+
   max(help, 0)
 }
 
@@ -215,9 +117,11 @@ fn model(rules: Rules, local: SettingRules, family: Family, care: Care) -> List<
   test = local.means_test
   income = family.income.sum(source => source.monthly.units)
   benefit = if test.ignored_income.is_empty() { 0 } else { family.income[1].monthly.units }
-  var left = family.assets.map(asset => his_cents(asset, rules)), saved = 0, rows = List<Row>()
-  for months in 0..24 {
-    today = number(Date { year: 2027, month: 1, day: 1 }, months)
+  var left = family.assets.map(asset => shares_in_cents(asset, rules)[0])
+  var saved = 0
+  var rows = List<Row>()
+  for months in 0..forecast_months {
+    today = number(family.first_month.first_day(), months)
     counts = family.assets.map(asset => not is_exempt_on(today, asset, local, family, care))
     var capital = saved + family.gifts.sum(gift => gift_cents(gift, rules.gifts, today))
     for at, cents in left {
@@ -268,14 +172,14 @@ fn rows_of(outlook: Outlook) -> List<Row> {
 test "every month of both settings matches the model" (world: World) {
   rules = world.rules()
   family = world.family()
-  found = estimate.of(rules, family, month("2028-12"))
+  found = two_years(rules, family)
   expect rows_of(found.home_care) == model(rules, rules.home_care, family, family.home_care)
   expect rows_of(found.residential_care)
     == model(rules, rules.residential_care, family, family.residential_care)
 }
 
 test "every change of band has a cause" (world: World) {
-  found = estimate.of(world.rules(), world.family(), month("2028-12"))
+  found = two_years(world.rules(), world.family())
   changes = found.home_care.changes + found.residential_care.changes
   expect changes.all(change => not change.causes.is_empty())
 }
