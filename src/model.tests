@@ -2,11 +2,13 @@
 // numbers such as 20270131, and asks every rule again in every month.
 import time { Date }
 import ./bands { Band, MeansTest }
-import ./estimate { Outlook }
+import ./changes { Cause, Change }
+import ./estimate { Estimate, Outlook }
 import ./exemptions { Period }
-import ./family { Asset, Care, Family, Gift }
+import ./family { Asset, Care, Family, Gift, Setting }
 import ./gifts { GiftRules }
 import ./rules { Rules, SettingRules }
+import ./standing { Standing }
 import ./worlds { World, forecast_months, two_years }
 
 // This is right for the years that a world has.
@@ -111,40 +113,70 @@ fn help_cents(test: MeansTest, capital: Int, income: Int, fees: Int) -> Int {
   max(help, 0)
 }
 
-data Row { capital: Int, band: Band, help: Int, shortfall: Int }
+fn turn_to_be_spent(asset: Asset) -> Int {
+  match asset.kind {
+    :savings => 0
+    :home => 2
+    else => 1
+  }
+}
 
-fn model(rules: Rules, local: SettingRules, family: Family, care: Care) -> List<Row> {
-  test = local.means_test
-  income = family.income.sum(source => source.monthly.units)
-  benefit = if test.ignored_income.is_empty() { 0 } else { family.income[1].monthly.units }
-  var left = family.assets.map(asset => shares_in_cents(asset, rules)[0])
-  var saved = 0
-  var rows = List<Row>()
+fn in_spending_order(assets: [Asset]) -> List<Asset> {
+  [0, 1, 2].flat_map(turn => assets.filter(asset => turn_to_be_spent(asset) == turn))
+}
+
+// One month. Its lists have an item for each asset, in the order of spending, or for each gift.
+data Row {
+  today: Int,
+  saved: Int,
+  left: List<Int>,
+  counts: List<Bool>,
+  gifts: List<Int>,
+  capital: Int,
+  band: Band,
+  help: Int,
+  shortfall: Int,
+}
+
+data Model { rules: Rules, local: SettingRules, family: Family, care: Care, assets: List<Asset> }
+
+fn Model.new(world: World, setting: Setting) -> Model {
+  rules = world.rules()
+  family = world.family()
+  (local, care) = match setting {
+    :home_care => (rules.home_care, family.home_care)
+    :residential_care => (rules.residential_care, family.residential_care)
+  }
+
+  Model { rules, local, family, care, assets: in_spending_order(family.assets) }
+}
+
+fn Model.counts(self, asset: Asset, today: Int) -> Bool {
+  not is_exempt_on(today, asset, @local, @family, @care)
+}
+
+fn Model.first_counted_day(self, asset: Asset, today: Int) -> Date? {
+  day = try days_from(today).first_where(each => @counts(asset, each))
+  Date.of(day / 10_000, day / 100 % 100, day % 100) else panic("the calendar has only real days")
+}
+
+fn Model.standing(self, asset: Asset) -> Standing {
+  today = number(@family.first_month.first_day())
+  if @counts(asset, today) { return :counted }
+  :temporarily_exempt(@first_counted_day(asset, today) else return :exempt)
+}
+
+fn Model.rows(self) -> List<Row> {
+  test = @local.means_test
+  income = @family.income.sum(source => source.monthly.units)
+  benefit = if test.ignored_income.is_empty() { 0 } else { @family.income[1].monthly.units }
+  var left = @assets.map(asset => shares_in_cents(asset, @rules)[0]), saved = 0, rows = List<Row>()
   for months in 0..forecast_months {
-    today = number(family.first_month.first_day(), months)
-    counts = family.assets.map(asset => not is_exempt_on(today, asset, local, family, care))
-    var capital = saved + family.gifts.sum(gift => gift_cents(gift, rules.gifts, today))
-    for at, cents in left {
-      if counts[at] { capital += cents }
-    }
-
-    help = help_cents(test, capital, income - benefit, care.monthly_fees.units)
-    saved += income + help - care.monthly_fees.units - care.monthly_living_costs.units
-    for turn in 0..3 {
-      for at, asset in family.assets {
-        its_turn = match asset.kind {
-          :savings => 0
-          :home => 2
-          else => 1
-        }
-
-        while its_turn == turn and counts[at] and saved < 0 and left[at] > 0 {
-          left[at] -= 1
-          saved += 1
-        }
-      }
-    }
-
+    today = number(@family.first_month.first_day(), months)
+    counts = @assets.map(asset => @counts(asset, today))
+    gifts = @family.gifts.map(gift => gift_cents(gift, @rules.gifts, today))
+    capital = saved + counted_cents(left, counts) + gifts.sum()
+    help = help_cents(test, capital, income - benefit, @care.monthly_fees.units)
     band: Band = if help == 0 {
       :self_funded
     } else if capital > test.lower_limit.units {
@@ -153,33 +185,116 @@ fn model(rules: Rules, local: SettingRules, family: Family, care: Care) -> List<
       :maximum_help
     }
 
-    rows.push(Row { capital, band, help, shortfall: max(-saved, 0) })
+    var row = Row { today, saved, left, counts, gifts, capital, band, help, shortfall: 0 }
+    saved += income + help - @care.monthly_fees.units - @care.monthly_living_costs.units
+    for at in 0..left.size {
+      while counts[at] and saved < 0 and left[at] > 0 {
+        left[at] -= 1
+        saved += 1
+      }
+    }
+
+    row.shortfall = max(-saved, 0)
+    rows.push(row)
     saved = max(saved, 0)
   }
 
   rows
 }
 
-fn rows_of(outlook: Outlook) -> List<Row> {
-  outlook.months.map(row => Row {
-    capital: row.counted_capital().units,
-    band: row.funding.band,
-    help: row.funding.help.units,
-    shortfall: row.shortfall.units,
-  })
+fn counted_cents(left: [Int], counts: [Bool]) -> Int {
+  var total = 0
+  for at, cents in left {
+    if counts[at] { total += cents }
+  }
+
+  total
+}
+
+// Everything that moved his capital the way that it went.
+fn Model.causes(self, before: Row, after: Row) -> List<Cause> {
+  has_risen = after.capital > before.capital
+  var causes = List<Cause>()
+  for at, asset in @assets {
+    if after.left[at] == 0 or after.counts[at] == before.counts[at] { continue }
+    if has_risen and after.counts[at] {
+      day = @first_counted_day(asset, before.today) else panic("it counts a month later")
+      causes.push(:exemption_ended(at, day))
+    }
+
+    if not has_risen and before.counts[at] { causes.push(:exemption_began(at)) }
+  }
+
+  for at, cents in after.gifts {
+    if not has_risen and cents < before.gifts[at] { causes.push(:gift_left_review(at)) }
+  }
+
+  gain = after.saved + after.left.sum() - before.saved - before.left.sum()
+  if has_risen and gain > 0 { causes.push(:income_saved) }
+  if not has_risen and gain < 0 { causes.push(:assets_spent) }
+  causes
+}
+
+fn Model.changes(self) -> List<Change> {
+  rows = @rows()
+  var changes = List<Change>()
+  for at in 1..rows.size {
+    (before, after) = (rows[at - 1], rows[at])
+    if before.band == after.band { continue }
+    changes.push(Change { at, from: before.band, to: after.band, causes: @causes(before, after) })
+  }
+
+  changes
 }
 
 test "every month of both settings matches the model" (world: World) {
-  rules = world.rules()
-  family = world.family()
-  found = two_years(rules, family)
-  expect rows_of(found.home_care) == model(rules, rules.home_care, family, family.home_care)
-  expect rows_of(found.residential_care)
-    == model(rules, rules.residential_care, family, family.residential_care)
+  found = two_years(world.rules(), world.family())
+  for (setting, outlook) in both(found) {
+    rows = Model(world, setting).rows()
+    expect outlook.months.size == rows.size
+    for at, row in outlook.months {
+      expected = rows[at]
+      expect number(row.month.first_day()) == expected.today
+      expect row.wealth.saved_income.units == expected.saved
+      expect row.wealth.holdings.map(holding => holding.balance.units) == expected.left
+      expect row.counted_capital().units == expected.capital
+      expect row.funding.band == expected.band
+      expect row.funding.help.units == expected.help
+      expect row.shortfall.units == expected.shortfall
+    }
+  }
+}
+
+test "every classification matches a walk through the days" (world: World) {
+  for (setting, outlook) in both(two_years(world.rules(), world.family())) {
+    model = Model(world, setting)
+    expect outlook.standings == model.assets.map(asset => model.standing(asset))
+  }
+}
+
+test "every change of band has the model's month and causes" (world: World) {
+  for (setting, outlook) in both(two_years(world.rules(), world.family())) {
+    expect outlook.changes == Model(world, setting).changes()
+  }
 }
 
 test "every change of band has a cause" (world: World) {
   found = two_years(world.rules(), world.family())
   changes = found.home_care.changes + found.residential_care.changes
   expect changes.all(change => not change.causes.is_empty())
+}
+
+test "the assets come in the model's order, with its shares" (world: World) {
+  rules = world.rules()
+  family = world.family()
+  stakes = two_years(rules, family).stakes
+  expect stakes.map(stake => stake.asset) == in_spending_order(family.assets)
+  for stake in stakes {
+    cents: List<Int> = [stake.shares.his.units] + stake.shares.co_owners.map(share => share.units)
+    expect cents == shares_in_cents(stake.asset, rules)
+  }
+}
+
+fn both(found: Estimate) -> List<(Setting, Outlook)> {
+  [(:home_care, found.home_care), (:residential_care, found.residential_care)]
 }
