@@ -1,0 +1,256 @@
+// Reads the printed report back, and checks that it says what the estimate does. These tests use
+// none of the report's own helpers, and find the changes of band from the months.
+import ./changes { Cause }
+import ./documents { Fact }
+import ./estimate { Estimate, Outlook }
+import ./family { Family, Setting }
+import ./forecast { Month }
+import ./money { Money }
+import ./report
+import ./worlds { World, two_years }
+
+// Each paragraph is a list of lines, in which " | " stands for the space between two columns.
+data Printed { family: Family, found: Estimate, paragraphs: List<List<Text>> }
+
+fn Printed.new(world: World) -> Printed {
+  rules = world.rules()
+  family = world.family()
+  found = two_years(rules, family)
+  paragraphs = report.text(rules, family, found, is_monthly: true)
+    .split_text("\n\n")
+    .map(paragraph => paragraph.lines().map(row => with_bars(row)))
+  expect paragraphs.size == 11
+  Printed { family, found, paragraphs }
+}
+
+fn with_bars(row: Str) -> Text {
+  row.split_text("  ").map(cell => "{cell.trim()}").filter(cell => cell != "").join(" | ")
+}
+
+// Returns the position of the setting's first paragraph. It has three.
+fn start_of(setting: Setting) -> Int {
+  if setting is :home_care { 4 } else { 7 }
+}
+
+fn Printed.outlook(self, setting: Setting) -> read Outlook {
+  if setting is :home_care { @found.home_care } else { @found.residential_care }
+}
+
+fn Printed.asset(self, at: Size) -> Text { @found.stakes[at].asset.name }
+
+fn money(value: Money) -> Text {
+  "{(value.units / 100).with_commas()}.{(value.units % 100).zero_pad(2)}"
+}
+
+fn words(name: Str) -> Text { name.replace("self_", "self-").replace("_", " ") }
+
+fn table_of(headings: Str, take rows: List<Text>) -> List<Text> {
+  if rows.is_empty() { return ["None."] }
+  rows.insert(0, headings)
+  rows
+}
+
+fn figures(row: Month) -> Text {
+  amounts = [row.counted_assets, row.counted_gifts, row.funding.he_pays, row.funding.help]
+  "{row.month} | {words(row.funding.band.name)} | " + amounts.map(each => money(each)).join(" | ")
+}
+
+fn refusal(row: Month) -> Str? {
+  match try row.funding.refusal {
+    :capital_over_limit => "his capital is over the limit"
+    :income_over_limit => "his income is over the limit"
+    :contribution_covers_fees => "his own contribution covers the fees"
+  }
+}
+
+fn summary(setting: Setting, months: [Month]) -> List<Text> {
+  var lines: List<Text> = [
+    "In {words(setting.name)}: {words(months[0].funding.band.name)} in {months[0].month}.",
+  ]
+  var turns = 0
+  for at in 1..months.size {
+    is_helped = months[at].funding.help > 0
+    if is_helped == (months[at - 1].funding.help > 0) { continue }
+    turns += 1
+    verb = if is_helped { "starts" } else { "STOPS" }
+    if turns <= 4 { lines.push("Help {verb} in {months[at].month}.") }
+  }
+
+  if turns == 5 { lines.push("It starts or stops 1 more time.") }
+  if turns > 5 { lines.push("It starts or stops {turns - 4} more times.") }
+  last = months[months.size - 1]
+  outcome = refusal(last).map(why => "no help, as {why}") else words(last.funding.band.name)
+  lines.push("When the forecast ends in {last.month}, he gets {outcome}.")
+  lines
+}
+
+test "the summary gives the months in which help starts and stops" (world: World) {
+  printed = Printed(world)
+  lines = printed.paragraphs[1]
+  expect lines[1..lines.size - 1]
+    == summary(:home_care, printed.found.home_care.months)
+      + summary(:residential_care, printed.found.residential_care.months)
+}
+
+test "each asset is printed with every owner's share" (world: World) {
+  printed = Printed(world)
+  rows = printed.found.stakes.map(stake => {
+    start = "{stake.asset.name} | {money(stake.asset.value)} | {money(stake.shares.his)}"
+    stated = stake.asset.joint else return "{start} | none"
+    var others = List<Text>()
+    for at, share in stake.shares.co_owners {
+      others.push("{stated.co_owners[at].name} {money(share)}")
+    }
+
+    is_overruled = world.presumes_equal
+      and stake.asset.kind is :savings
+      and not stated.documented
+      and (stated.his_parts != 1 or stated.co_owners.any(owner => owner.parts != 1))
+    note = if is_overruled { " (taken as equal until documented)" } else { "" }
+    "{start} | {others.join(", ")}{note}"
+  })
+
+  expect printed.paragraphs[2][1..] == table_of("Asset | Value | His share | Other shares", rows)
+}
+
+test "each gift is printed with whether it counts, and until when" (world: World) {
+  printed = Printed(world)
+  rows = printed.found.gifts.map(each => {
+    end = each.leaves_review else panic("every drawn review period ends")
+    treatment = match each.treatment {
+      :counted => "counted, and drops out in {end}"
+      :small => "in the review period, but too small to count"
+      :excused_recipient => "in the review period, but the rules excuse gifts to this relation"
+      :before_review_period => "before the review period"
+    }
+
+    "{each.gift.date} | {each.gift.to} | {money(each.gift.value)} | {treatment}"
+  })
+
+  expect printed.paragraphs[3][1..] == table_of("Date | To | Value | Treatment", rows)
+}
+
+// Describes the asset's exemptions that are in force or still to come.
+fn Printed.exemptions(self, setting: Setting, at: Size) -> List<Text> {
+  today = @family.first_month.first_day()
+  @outlook(setting).months[0].wealth.holdings[at].grounds.filter_map(ground => {
+    start = ground.from else today
+    if ground.until is some(end) and (end <= today or end <= start) { return none }
+    who = ground.resident.map(position => " (resident {position})") else ""
+    starts = if start > today { ", starts {start}" } else { "" }
+    ends = ground.until.map(end => ", ends {end}") else ""
+    "{ground.rule}{who}{starts}{ends}"
+  })
+}
+
+test "each asset's classification is printed under its own setting" (world: World) {
+  printed = Printed(world)
+  for setting in Setting.all {
+    var rows = List<Text>()
+    for at, standing in printed.outlook(setting).standings {
+      status = match standing {
+        :counted => "counted"
+        :exempt => "exempt"
+        :temporarily_exempt(day) => "temporarily exempt, counts from {day}"
+      }
+
+      reasons = printed.exemptions(setting, at)
+      rows.push("{printed.asset(at)} | {status}" + (reasons.first().map(it => " | {it}") else ""))
+      for more in 1..reasons.size { rows.push(reasons[more]) }
+    }
+
+    lines = printed.paragraphs[start_of(setting)]
+    expect lines[0] == words(setting.name).upper_ascii()
+    expect lines[1..] == table_of("Asset | Status | Exemptions", rows)
+  }
+}
+
+fn Printed.cause(self, cause: Cause) -> Text {
+  match cause {
+    :exemption_ended(at, day) => "{@asset(at)} counts from {day}"
+    :income_saved => "he has saved income"
+    :exemption_began(at) => "{@asset(at)} has become exempt"
+    :gift_left_review(at) => "the gift to recipient {at} has left the review period"
+    :assets_spent => "his assets have run down"
+  }
+}
+
+fn Printed.warnings(self, outlook: Outlook) -> List<Text> {
+  var lines = List<Text>()
+  for at, stake in @found.stakes {
+    if stake.asset.kind is :savings { continue }
+    for index, row in outlook.months {
+      next = outlook.months.get(index + 1)?.wealth else outlook.closing
+      if next.holdings[at].balance < row.wealth.holdings[at].balance {
+        lines.push("From {row.month}, he'd have to sell or borrow against {stake.asset.name}.")
+        break
+      }
+    }
+  }
+
+  unpaid = outlook.months.filter(row => row.shortfall > 0)
+  if unpaid.first() is some(first) {
+    count = if unpaid.size == 1 { "1 month" } else { "{unpaid.size} months" }
+    lines.push(
+      "In {count}, his income and counted assets don't cover his costs. The first is {first.month}, by {money(first.shortfall)}."
+    )
+  }
+
+  lines
+}
+
+const month_headings = "Month | Band | Counted assets | Counted gifts | He pays | Help"
+
+test "every change of band is printed in its month, and then each warning" (world: World) {
+  printed = Printed(world)
+  for setting in Setting.all {
+    outlook = printed.outlook(setting)
+    months = outlook.months
+    var rows: List<Text> = [
+      figures(months[0]) + (refusal(months[0]).map(why => " | {why}") else ""),
+    ]
+    for at in 1..months.size {
+      if months[at].funding.band == months[at - 1].funding.band { continue }
+      causes = outlook.changes[rows.size - 1].causes.map(cause => printed.cause(cause))
+      rows.push("{figures(months[at])} | {causes.join("; ")}")
+    }
+
+    expect printed.paragraphs[start_of(setting) + 1]
+      == table_of("{month_headings} | Why", rows) + printed.warnings(outlook)
+  }
+}
+
+test "the monthly table has every month's figures" (world: World) {
+  printed = Printed(world)
+  for setting in Setting.all {
+    rows = printed.outlook(setting).months.map(row => "{figures(row)} | {money(row.shortfall)}")
+    expect printed.paragraphs[start_of(setting) + 2]
+      == table_of("{month_headings} | Shortfall", rows)
+  }
+}
+
+// Returns the start of the line that asks for the fact, up to the advice on which papers will do.
+fn Printed.request(self, fact: Fact) -> Text {
+  match fact {
+    :asset_value(at) => "What {@asset(at)} is worth"
+    :ownership(at) => "Who owns how much of {@asset(at)} "
+    :acquired_date(at) => "When he acquired {@asset(at)} "
+    :gift(at) => "The gift to recipient {at} on {@family.gifts[at].date}"
+    :income(at) => "His income from {@family.income[at].name}"
+    :residence(at) => "That resident {at} lives in his home"
+    :age(at) => "When resident {at} was born"
+    :disability(at) => "That resident {at} is disabled"
+    :caring(at) => "That resident {at} cares for him"
+    :fees(setting) => "The fees for {words(setting.name)}"
+    :care_start(setting) => "When {words(setting.name)} started"
+  }
+}
+
+test "each fact that needs documents is printed, and names the right thing" (world: World) {
+  printed = Printed(world)
+  lines = printed.paragraphs[10][1..]
+  expect lines.size == printed.found.undocumented.size
+  for at, fact in printed.found.undocumented {
+    expect lines[at].starts_with("- {printed.request(fact)}")
+  }
+}
