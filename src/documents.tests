@@ -1,7 +1,10 @@
+import ./bands { Funding }
 import ./exemptions { Occupant }
 import ./family { Gift, Income, Resident }
 import ./samples { asset, day, gift, plain_family, plain_rules, resident }
 import ./shares { CoOwner, Joint }
+import ./standing { Standing }
+import ./worlds { World, two_years }
 
 // He owns a home, and everything is documented.
 fn in_order() -> Family {
@@ -80,4 +83,32 @@ test "each condition that a resident meets is a fact" {
   household = [Resident { ..resident(:child, "1980-01-01"), disabled: true, carer: true }]
   expect facts(Family { ..in_order(), household }, rules)
     == [:residence(0), :disability(0), :caring(0)]
+}
+
+fn answers(rules: Rules, family: Family) -> List<(List<Standing>, List<Funding>)> {
+  found = two_years(rules, family)
+  [found.home_care, found.residential_care].map(
+    outlook => (outlook.standings, outlook.months.map(row => row.funding))
+  )
+}
+
+test "an undocumented resident or gift that isn't asked about makes no difference" (world: World) {
+  rules = world.rules()
+  family = world.family()
+  asked = two_years(rules, family).undocumented
+  var backed = Family { ..family, gifts: [], household: [] }
+  for at, each in family.gifts {
+    if each.documented or asked.has(:gift(at)) { backed.gifts.push(each) }
+  }
+
+  for at, each in family.household {
+    if not each.documented and not asked.has(:residence(at)) { continue }
+    backed.household.push(Resident {
+      ..each,
+      disabled: each.disabled and (each.documented or asked.has(:disability(at))),
+      carer: each.carer and (each.documented or asked.has(:caring(at))),
+    })
+  }
+
+  expect answers(rules, backed) == answers(rules, family)
 }

@@ -1,6 +1,6 @@
 import ./estimate
 import ./family { Gift }
-import ./samples { month, plain_family }
+import ./samples { month, plain_family, plain_rules }
 
 test "every gift is printed, whatever the rules make of it" (rules: Rules, drawn: List<Gift>) {
   var family = Family { ..plain_family(), first_month: month("9999-12") }
@@ -18,6 +18,14 @@ test "every gift is printed, whatever the rules make of it" (rules: Rules, drawn
       row => row.starts_with("{gift.date}  {gift.to}") and row.contains(amount(gift.value))
     )
   }
+}
+
+test "the report says so when nothing needs documents" {
+  var family = plain_family()
+  family.home_care.documented = true
+  family.residential_care.documented = true
+  found = estimate.of(plain_rules(), family, family.first_month)
+  expect text(plain_rules(), family, found).ends_with("FACTS THAT NEED DOCUMENTS\nNone.\n")
 }
 
 // It starts late in the calendar, so that few of the drawn dates are refused as being in the
