@@ -60,3 +60,11 @@ code=0
 "$PROGRAM" rules.json missing.json > out 2>&1 || code=$?
 [ "$code" = 1 ]
 expect_count 1 'no such file or folder'
+
+# A report that couldn't be written mustn't look like a success.
+if [ -w /dev/full ]; then
+  code=0
+  "$PROGRAM" rules.json family.json > /dev/full 2> out || code=$?
+  [ "$code" = 3 ]
+  expect_count 1 'the output is incomplete'
+fi
