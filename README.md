@@ -85,25 +85,42 @@ pub fn first_month_of_help(rules: Rules, family: Family, through: YearMonth) -> 
 
 ## What's proved, and what's tested
 
-Proved, for every input that gets an answer:
+These are proved of `estimate.of`, for any rules and family, and for each setting by its own rules,
+fees and start of care. They cover every call that doesn't panic. src/promises.stet has most of the
+wording.
 
-- The shares of an asset add up to its value exactly, and his is within a cent of the fraction that the
-  rules accept. Each forecast starts with his share of every asset, and nothing more.
-- An asset is exempt on just the days when some rule's conditions hold. It's classified as exempt only
-  if that never ends, and as temporarily exempt with the first day on which it counts. Finding the date
-  of a birthday or of a period's end, and comparing a day with it, is only tested.
-- The estimate lists every gift, and calls one too old only if it's before the review period.
-- Each month counts what isn't exempt on its first day and the gifts that count in it, and its band and
-  help follow the means test. So he gets no help in a month that starts with an asset over the upper
-  limit that isn't exempt, even if it was exempt before.
-- His payment and the help add up to the fees. A band with help always has some, and less capital never
-  means less help.
-- From one month to the next, what he has changes by exactly his income less the costs that he paid.
-  Nothing exempt is spent, and costs go unpaid only when nothing that counts is left.
-- The changes that are found in a forecast are exactly the months whose band differs from the one before.
+- It gives an estimate unless the entries have one of the faults that NOTES.md lists, and it always
+  refuses those. Whether two spellings are the same name is only tested.
+- Every asset is there once. Its shares add up to its value exactly, and each owner's is within a cent
+  of the fraction that the rules accept. Each forecast starts with his shares, and nothing more.
+- An asset is exempt on just the days when some rule's conditions hold, with weeks, months and ages
+  counted by the calendar. It's classified as counted only if no rule exempts it on the first day, as
+  exempt only if that never ends, and otherwise as temporarily exempt, with the first day that it counts.
+- Every gift is listed, with whether it counts, a true reason if it doesn't, and the month in which it
+  leaves the review period.
+- The forecast has every month from the first through the last. Each counts what isn't exempt on its
+  first day and the gifts that count in it. Its band and help follow the means test, and a refusal's
+  reason is true. So he gets no help in a month that starts with an asset over the upper limit that
+  isn't exempt, even if it was exempt before.
+- His payment and the help add up to the fees, and a band with help always has some.
+- In each month, including the last, what he has changes by exactly his income less the costs that he
+  paid. Nothing is spent that's exempt on the month's first day, and costs go unpaid only when nothing
+  that counts is left. Saved income goes first, then money at hand, then other assets, and last the home.
+- The changes of band are exactly the months whose band differs from the one before, each once and in
+  order.
+- The facts that need documents are exactly the undocumented ones among: each asset's value and
+  ownership, an acquired date that a rule uses, gifts in the review period, income, fees, the start of
+  care, and what a rule asks of a resident on whose account it exempts the home, now or later.
 
-Only tested: that each setting's rules, start of care, fees, income and gifts reach its forecast, and
-that its classifications and changes reach the estimate; the order of spending; the reasons for a
-refusal or a change; the facts that need documents; which entries are refused; and the printed report.
-Whole forecasts are compared with a slow model on generated families. That the amounts can be added up
-without overflow is checked at run time.
+It's also proved that, with the same income and fees, less capital never means less help in a month.
+
+The proofs stop at the `Estimate`. These are only tested:
+
+| What | How |
+|-|-|
+| Who gets an odd cent, the order of spending within a group, and the causes of a change of band | Against a slow model on generated families (src/model.tests), which also checks the shares, classifications, months and changes a second way |
+| That the printed report says what the estimate does | By reading it back on generated families (src/printed.tests), and against examples/report.txt |
+| The rule and resident that are named beside an exemption, reading the files, the message for a refusal, and exit codes | By examples |
+
+Overflow, indexes and a few internal assumptions are checked at run time, where a failure would stop
+the program. No test has made one fail.
