@@ -220,6 +220,18 @@ test "every change of band is printed in its month, and then each warning" (worl
   }
 }
 
+test "the table's latest row gives each month's band, and any reason for no help" (world: World) {
+  printed = Printed(world)
+  for setting in Setting.all {
+    rows = printed.paragraphs[start_of(setting) + 1][1..].filter(row => row.contains(" | "))
+    for each in printed.outlook(setting).months {
+      latest = rows.last_where(row => row[..7] <= "{each.month}") else panic("no first row")
+      expect latest.contains(" | {words(each.funding.band.name)} | ")
+      if refusal(each) is some(why) { expect latest.ends_with(why) }
+    }
+  }
+}
+
 test "the monthly table has every month's figures" (world: World) {
   printed = Printed(world)
   for setting in Setting.all {
