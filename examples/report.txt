@@ -52,7 +52,7 @@ Month    Band          Counted assets  Counted gifts   He pays      Help  Why
 2027-01  self-funded        32,000.00       8,000.00  4,800.00      0.00  his capital is over the limit
 2027-08  partial help       12,990.00       8,000.00  1,486.91  3,313.09  his assets have run down
 2027-11  maximum help       12,639.27           0.00  1,370.00  3,430.00  the gift to Ben has left the review period; his assets have run down
-2028-09  self-funded        95,972.61           0.00  4,800.00      0.00  Family home counts from 2028-08-14
+2028-09  self-funded        95,972.61           0.00  4,800.00      0.00  Family home counts from 2028-08-14; his capital is over the limit
 2030-07  partial help       20,512.61           0.00  1,482.58  3,317.42  his assets have run down
 2036-03  maximum help            0.00           0.00  1,370.00  3,430.00  Family home has become exempt; his assets have run down
 From 2028-12, he'd have to sell or borrow against Family home.

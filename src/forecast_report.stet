@@ -47,15 +47,20 @@ table refusal_text(refusal: Refusal) -> Str {
   :contribution_covers_fees => "his own contribution covers the fees"
 }
 
-// Lists the first month and each change of band, and then warns of trouble in paying.
+// Lists the first month and each change of band, or of the reason that he gets no help, and then
+// warns of trouble in paying.
 pub fn details(family: Family, stakes: [Stake], outlook: Outlook) -> Text {
-  first = outlook.months[0]
-  var rows: List<List<Text>> = [
-    figures(first) + [first.funding.refusal.map(refusal => refusal_text(refusal)) else ""],
-  ]
-  for change in outlook.changes {
-    why = change.causes.map(cause => cause_text(family, stakes, cause)).join("; ")
-    rows.push(figures(outlook.months[change.at]) + [why])
+  causes = Map.of(outlook.changes, change => (change.at, change.causes))
+  var rows = List<List<Text>>()
+  for at, row in outlook.months {
+    refusal = row.funding.refusal
+    if at > 0 and not causes.has(at) and refusal == outlook.months[at - 1].funding.refusal {
+      continue
+    }
+
+    var why = (causes.get(at) else []).map(cause => cause_text(family, stakes, cause))
+    if refusal is some(reason) { why.push(refusal_text(reason)) }
+    rows.push(figures(row) + [why.join("; ")])
   }
 
   month_table(rows, "Why") + sales(stakes, outlook) + shortfalls(outlook.months)

@@ -209,10 +209,18 @@ test "every change of band is printed in its month, and then each warning" (worl
     var rows: List<Text> = [
       figures(months[0]) + (refusal(months[0]).map(why => " | {why}") else ""),
     ]
+    var changes = 0
     for at in 1..months.size {
-      if months[at].funding.band == months[at - 1].funding.band { continue }
-      causes = outlook.changes[rows.size - 1].causes.map(cause => printed.cause(cause))
-      rows.push("{figures(months[at])} | {causes.join("; ")}")
+      var why = List<Text>()
+      if months[at].funding.band != months[at - 1].funding.band {
+        why = outlook.changes[changes].causes.map(cause => printed.cause(cause))
+        changes += 1
+      } else if refusal(months[at]) == refusal(months[at - 1]) {
+        continue
+      }
+
+      if refusal(months[at]) is some(reason) { why.push(reason) }
+      rows.push("{figures(months[at])} | {why.join("; ")}")
     }
 
     expect printed.paragraphs[start_of(setting) + 1]
