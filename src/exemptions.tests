@@ -46,6 +46,13 @@ test "age limits turn on the birthday" {
   expect home([older_child], [resident(:child, "1968-06-15")], "2028-06-15") == :exempt
 }
 
+test "a baby exempts the home only once it's born" {
+  minor = while_lived_in(Occupant { relations: [:grandchild], under_age: 18 })
+  baby = resident(:grandchild, "2027-01-25")
+  expect home([minor], [baby], "2027-01-24") == :counted
+  expect home([minor], [baby], "2027-01-25") == :temporarily_exempt(day("2045-01-25"))
+}
+
 test "someone born on 29 February has their birthday on the 28th, except in a leap year" {
   leapling = resident(:child, "2012-02-29")
   under_18 = while_lived_in(Occupant { relations: [:child], under_age: 18 })
