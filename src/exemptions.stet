@@ -81,6 +81,7 @@ spec fn is_occupant(occupant: Occupant, resident: Resident, day: Date) -> Bool {
   occupant.relations.has(resident.relation)
     and (resident.disabled or not occupant.disabled)
     and (resident.carer or not occupant.carer)
+    and resident.born <= day
     and not (resident.moves_out is some(date) and date <= day)
     and not (occupant.min_age is some(least) and not is_at_least(least, resident, day))
     and not (occupant.under_age is some(bound) and is_at_least(bound, resident, day))
