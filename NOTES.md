@@ -22,6 +22,7 @@ The spec names no country, so these were decided here. Each could move the month
 - The review period reaches back from that day, and includes the day that it reaches.
 - An odd cent of a joint asset goes to the owner who lost most by rounding, and in a tie to him.
 - Care that hasn't started is taken to start on the first month's first day.
+- If care started or an asset was acquired later in the first month, he's taken to have been in that care, or to have had the asset, from the first day. So a period that runs from that date covers the days before it too. A baby born later in the month exempts the home only from its birth.
 - A period of months ends on the same day of a later month, or on that month's last day if it's too short, and the asset counts from that day. Likewise, someone born on 29 February has their birthday on the 28th in other years.
 - An exemption covers the whole of every asset of its kind. To exempt only a part, or one car of two, enter the rest as another kind.
 - Exemptions that meet or overlap count as one. One that starts later, as when a relative turns 60, is forecast too.

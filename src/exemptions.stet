@@ -208,8 +208,8 @@ fn Occupant.narrow(self, ground: Ground, resident: Resident) -> Ground? {
   if not @relations.has(resident.relation) { return none }
   if (@disabled and not resident.disabled) or (@carer and not resident.carer) { return none }
 
-  var stay = Ground { ..ground, until: earlier(ground.until, resident.moves_out) }
-  if @min_age is some(age) { stay.from = try birthday(resident, age) }
+  from = try birthday(resident, @min_age else 0)
+  var stay = Ground { ..ground, from, until: earlier(ground.until, resident.moves_out) }
   if @under_age is some(age) { stay.until = earlier(stay.until, birthday(resident, age)) }
   stay
 }
