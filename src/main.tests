@@ -111,6 +111,14 @@ test "mistakes in the rules are refused" with scenarios {
   })
 }
 
+test "\"60 or over, or under 18\" can't be entered as one rule" with scenarios {
+  with_examples(() => {
+    expect with_rules(`"min_age": 60`, `"min_age": 60, "under_age": 18`) == refusal(
+      `edited: "residential_care.exemptions[2].lived_in_by": nobody can meet these ages, so give each range of ages its own exemption`
+    )
+  })
+}
+
 test "the command line" with scenarios {
   with_examples(() => {
     expect run_command("--help").stdout.contains("usage")
