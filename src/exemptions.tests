@@ -105,3 +105,10 @@ test "a period that outlasts the calendar never ends" {
   period: Period = each(:weeks(4_000_000_000), :months(4_000_000_000))
   expect home([Exemption { ..first_weeks, after_care_starts: period }], []) == :exempt
 }
+
+test "any occupant that the rules can ask for is someone who could exist" (occupant: Occupant) {
+  person = Resident { ..resident(occupant.relations[0], "2027-01-01"), disabled: true, carer: true }
+  facts = Circumstances { household: [person], care_start: person.born }
+  found = grounds([while_lived_in(occupant)], asset(:home, 1), facts)
+  expect found.any(ground => ground.is_live(person.born))
+}
