@@ -32,4 +32,5 @@ The spec names no country, so these were decided here. Each could move the month
 - A resident's papers are asked for only if an exemption rests on them, now or later. A gift's are asked for whenever it's in the review period.
 - The summary gives the first four months in which help starts or stops, and counts the rest. Each setting's table has them all.
 - That table gives the reason beside each self-funded row, and has a new row when only the reason changes.
+- Rules aren't read if a `lived_in_by` could match nobody: it has no relations, or no age fits it.
 - These are refused: a forecast that ends before its first month; a second home; a co-owner with the parent's name; a gift, birth, acquisition or start of care after the first month; a missing `acquired` date that a rule needs; and amounts that could add up to more than about 92 thousand trillion.

@@ -36,7 +36,7 @@ monthly (multiply a weekly one by 52/12). A `?` marks what may be left out. Unkn
 | `home_care`, `residential_care` | Each has a `means_test` and a list of `exemptions` |
 | `means_test` | `lower_limit` and `upper_limit` on capital, the `income_allowance` that he keeps, `tariff`? (he pays `monthly` `for_each` step of capital, or part of one, above the lower limit), `income_limit`? and `ignored_income`? (kinds of income) |
 | An exemption | A `name` and the `kind` of asset that it covers. It lasts while all of its conditions hold: `after_care_starts`? and `after_acquiring`?, such as `{"weeks": 12}` or `{"months": 6}`, and for the home, `lived_in_by`? |
-| `lived_in_by` | `relations`, `min_age`?, `under_age`?, `disabled`? and `carer`?, which one resident has to meet |
+| `lived_in_by` | `relations`, `min_age`?, `under_age`?, `disabled`? and `carer`?, all of which one resident has to meet. For "60 or over, or under 18", write two exemptions |
 
 **The family** has the `parent`'s name, the forecast's `first_month`, and:
 

@@ -13,7 +13,10 @@ pub data Occupant {
   under_age: u8? = none,
   disabled: Bool = false,
   carer: Bool = false,
-} where not relations.is_empty(), "needs at least one relation"
+}
+  where not relations.is_empty(), "needs at least one relation",
+    under_age is none or under_age is some(bound) and (min_age else 0) < bound,
+    "nobody can meet these ages, so give each range of ages its own exemption"
 
 // Exempts every asset of one kind, for as long as all of the conditions that are given hold.
 pub data Exemption {

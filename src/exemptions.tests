@@ -112,3 +112,14 @@ test "any occupant that the rules can ask for is someone who could exist" (occup
   found = grounds([while_lived_in(occupant)], asset(:home, 1), facts)
   expect found.any(ground => ground.is_live(person.born))
 }
+
+fn with_ages(ages: Str) -> Occupant? {
+  json.try_decode<Exemption>(
+    `{"name": "", "kind": "home", "lived_in_by": {"relations": ["child"], ` + ages + `}}`
+  )?.lived_in_by
+}
+
+test "a range of ages has to hold at least one year" {
+  expect with_ages(each(`"under_age": 0`, `"min_age": 18, "under_age": 18`)) is none
+  expect with_ages(each(`"under_age": 1`, `"min_age": 17, "under_age": 18`)) is not none
+}
