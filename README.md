@@ -68,17 +68,16 @@ His capital is his share of each counted asset, plus any income he has saved and
 
 ## As a library
 
-Only src/main.stet reads or prints anything. The rest starts from `estimate.of`, which takes a `Rules`,
-a `Family` and the last month, and returns plain data. From a module in src/:
+Only src/main.stet reads or prints anything. Another Stet program adds this folder with
+`stet add DIR care/care_funding`. Its `estimate` takes a `Rules`, a `Family` and the last month, and
+returns plain data. care_funding.stet lists the types, and passes the call on to `estimate.of` in src/.
 
 ```stet
 import time { YearMonth }
-import ./estimate
-import ./family { Family }
-import ./rules { Rules }
+import care/care_funding { Family, Rules }
 
-pub fn first_month_of_help(rules: Rules, family: Family, through: YearMonth) -> YearMonth? {
-  months = estimate.of(rules, family, through).residential_care.months
+fn first_month_of_help(rules: Rules, family: Family, through: YearMonth) -> YearMonth? {
+  months = care_funding.estimate(rules, family, through).residential_care.months
   months.first_where(row => row.funding.help > 0)?.month
 }
 ```

@@ -130,7 +130,7 @@ pub spec fn Family.has_mistake(self) -> Bool {
 }
 
 // Fails with the first mistake that it finds.
-pub fn Family.check(self) {
+pub fn Family.check(self) fails Mistake {
   claim fails == @has_mistake()
 
   if @assets.filter(asset => asset.kind is :home) is [_, second, ..] {

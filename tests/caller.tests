@@ -17,6 +17,8 @@ test "another program can get an estimate, and tell why one is refused" {
   family = json.decode_strict<Family>(example_family)
   expect first_month_of_help(rules, family, YearMonth { year: 2027, month: 12 })
     == YearMonth { year: 2027, month: 8 }
-  expect first_month_of_help(rules, family, YearMonth { year: 2026, month: 12 })
-    fails care_funding.Problem.ends_before_it_starts
+  expect first_month_of_help(rules, family, YearMonth {
+    year: 2026,
+    month: 12,
+  }) fails care_funding.Problem.ends_before_it_starts
 }
