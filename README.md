@@ -117,9 +117,9 @@ The proofs stop at the `Estimate`. These are only tested:
 
 | What | How |
 |-|-|
-| Who gets an odd cent, the order of spending within a group, and the causes of a change of band | Against a slow model on generated families (src/model.tests), which also checks the shares, classifications, months and changes a second way |
+| Who gets an odd cent, the order of spending within a group, the causes of a change of band, and the rule and resident that are named beside an exemption | Against a slow model on generated families (src/model.tests), which also checks the shares, classifications, months and changes a second way |
 | That the printed report says what the estimate does | By reading it back on generated families (src/printed.tests), and against examples/report.txt |
-| The rule and resident that are named beside an exemption, reading the files, the message for a refusal, and exit codes | By examples |
+| Reading the files, the message for a refusal, exit codes, and that care_funding.stet passes its call on | By examples |
 
 Overflow, indexes and a few internal assumptions are checked at run time, where a failure would stop
 the program. No test has made one fail.

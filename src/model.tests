@@ -272,6 +272,24 @@ test "every classification matches a walk through the days" (world: World) {
   }
 }
 
+test "an exemption names a rule and a resident that are enough by themselves" (world: World) {
+  for (setting, outlook) in both(two_years(world.rules(), world.family())) {
+    model = Model(world, setting)
+    for at, holding in outlook.months[0].wealth.holdings {
+      for ground in holding.grounds {
+        var alone = copy model
+        alone.local.exemptions.retain(rule => rule.name == ground.rule)
+        alone.family.household = []
+        if ground.resident is some(who) { alone.family.household.push(model.family.household[who]) }
+        for row in outlook.months {
+          today = row.month.first_day()
+          expect ground.covers(today) == not alone.counts(model.assets[at], number(today))
+        }
+      }
+    }
+  }
+}
+
 test "every change of band has the model's month and causes" (world: World) {
   for (setting, outlook) in both(two_years(world.rules(), world.family())) {
     expect outlook.changes == Model(world, setting).changes()
