@@ -7,6 +7,11 @@ The spec names no country, so these were decided here. Each could move the month
 - **Is capital exactly at a limit above it?** No. He loses a band only when he has more than its limit.
 - **What if he passes the asset test, but his own contribution covers the fees?** He's shown as self-funded, with that reason, so that a band never promises help that comes to nothing.
 - **Does he move from home care to residential care?** Not within one forecast. Each setting is forecast as if he were in it from the first month on.
+- **Are costs that he can't pay a debt?** No. They're shown as a shortfall and then forgotten, even if the home counts later. Carried as a debt, they'd use up the home sooner, and help could start a year or more earlier.
+- **If he has had to draw on the home, can it become exempt again?** Yes, what's left of his share can, as if he had borrowed against it. If it was really sold, the proceeds would go on counting, and the help that's forecast would come too early.
+- **What if an exemption ends in the middle of a month?** His band holds until the next first day, so up to 30 days of help are shown that a daily test would refuse. A gap between two exemptions that includes no first day is in the asset's status, but changes no band.
+- **Do small gifts add up?** No. Each is held against the limit by itself, so with a limit of 250, a hundred gifts of 250 to one person count for nothing. They're all shown. Some places have a limit for each person or year.
+- **Are two co-owners with the same name one person?** No, they're two. So someone who's listed twice gets two equal shares where the rules presume equal ones, and his own comes out too small. The alternative is to refuse the entry.
 
 ## Rules that must always hold
 1. Only Dad's share of a joint asset counts, and all the shares add up to its value, to the cent.
@@ -28,7 +33,6 @@ The spec names no country, so these were decided here. Each could move the month
 - Exemptions that meet or overlap count as one. One that starts later, as when a relative turns 60, is forecast too.
 - Costs are paid from income, then saved income, then savings, investments and compensation, then other assets, and last the home. Within each group they go in the order listed. Only his own share is spent.
 - Spare income is saved, and always counts. Income that the means test ignores is still his to spend.
-- Costs that his income and counted assets can't cover are shown as a shortfall, which isn't carried forward as a debt.
 - A resident's papers are asked for only if an exemption rests on them, now or later. A gift's are asked for whenever it's in the review period.
 - The summary gives the first four months in which help starts or stops, and counts the rest. Each setting's table has them all.
 - That table gives the reason beside each self-funded row, and has a new row when only the reason changes.

@@ -43,7 +43,7 @@ monthly (multiply a weekly one by 52/12). A `?` marks what may be left out. Unkn
 | Field | Each has |
 |-|-|
 | `assets` | `name`, `kind`, `value` (of the whole asset, less any loan secured on it), `acquired`? and `joint`? |
-| `joint` | `his_parts`, and `co_owners` with a `name` and `parts` each. With 1, 1 and 1, he owns a third |
+| `joint` | `his_parts`, and `co_owners` with a `name` and `parts` each. With 1, 1 and 1, he owns a third. List each person once |
 | `gifts` | `to`, `relation`, `date` and `value` |
 | `income` | `name`, `kind` and `monthly` |
 | `household` | `name`, `relation`, `born`, `disabled`?, `carer`? and `moves_out`?, for each other person who lives in his home |
@@ -93,7 +93,8 @@ wording.
 - Every asset is there once. Its shares add up to its value exactly, and each owner's is within a cent
   of the fraction that the rules accept. Each forecast starts with his shares, and nothing more.
 - An asset is exempt on just the days when some rule's conditions hold, with weeks, months and ages
-  counted by the calendar. It's classified as counted only if no rule exempts it on the first day, as
+  counted by the calendar. A period only sets an end, so it also covers the days of the first month
+  before it starts. An asset is classified as counted only if no rule exempts it on the first day, as
   exempt only if that never ends, and otherwise as temporarily exempt, with the first day that it counts.
 - Every gift is listed, with whether it counts, a true reason if it doesn't, and the month in which it
   leaves the review period.
