@@ -1,0 +1,53 @@
+// Whole forecasts, under the example rules, for a parent who can't always pay.
+import json
+import ./estimate { Estimate, Outlook }
+import ./family { Asset, Care, Family, Gift, Income, Resident }
+import ./forecast { Month }
+import ./money { Amount }
+import ./rules { Rules }
+import ./samples { asset, gift, month, plain_family, resident }
+
+const example_rules: Str = embed "../examples/rules.json"
+
+fn forecast_for(family: Family, through: Str = "2046-12") -> Estimate {
+  estimate.of(json.decode_strict<Rules>(example_rules), family, month(through))
+}
+
+// A gift of 30,000 keeps him from help for five years from its date.
+fn after_gift(date: Str) -> Family {
+  Family {
+    ..plain_family(),
+    gifts: [Gift { ..gift(date, 30_000), to: "Ben" }],
+    income: [Income { name: "Pension", kind: :pension, monthly: 1500 }],
+    home_care: Care { monthly_fees: 1400, monthly_living_costs: 990 },
+    residential_care: Care { monthly_fees: 4800, monthly_living_costs: 130 },
+  }
+}
+
+// In residential care, the house is exempt until Eli turns 18 in 2028-08.
+fn with_house(value: Amount) -> Family {
+  Family {
+    ..after_gift("2023-09-15"),
+    assets: [asset(:savings, 10_000), Asset { ..asset(:home, value), name: "House" }],
+    household: [Resident { ..resident(:grandchild, "2010-08-14"), name: "Eli" }],
+  }
+}
+
+fn Outlook.row(self, text: Str) -> read Month {
+  @months.first_where(row => row.month == month(text)) else panic("not in the forecast")
+}
+
+fn Outlook.first_help(self) -> read Month {
+  @months.first_where(row => row.funding.help > 0) else panic("he never gets help")
+}
+
+test "what he couldn't pay comes out of the house once it counts" {
+  outlook = forecast_for(with_house(120_000)).residential_care
+  expect outlook.row("2028-09").funding.band is :self_funded
+  expect outlook.row("2028-09").counted_assets == 120_000
+  expect outlook.row("2028-10").counted_assets == 57_970
+
+  helped = outlook.first_help()
+  expect helped.month == month("2029-09") and helped.funding.band is :partial_help
+  expect helped.counted_assets == 20_240 and helped.funding.he_pays == 1473.92
+}
