@@ -1,4 +1,4 @@
-// Whole forecasts, under the example rules, for a parent who can't always pay.
+// Whole forecasts for a parent who can't always pay.
 import json
 import ./estimate { Estimate, Outlook }
 import ./family { Asset, Care, Family, Gift, Income, Resident }
@@ -6,6 +6,8 @@ import ./forecast { Month }
 import ./money { Amount }
 import ./rules { Rules }
 import ./samples { asset, gift, month, plain_family, resident }
+import ./wealth { Wealth }
+import ./worlds { World, two_years }
 
 const example_rules: Str = embed "../examples/rules.json"
 
@@ -50,4 +52,24 @@ test "what he couldn't pay comes out of the house once it counts" {
   helped = outlook.first_help()
   expect helped.month == month("2029-09") and helped.funding.band is :partial_help
   expect helped.counted_assets == 20_240 and helped.funding.he_pays == 1473.92
+}
+
+fn cents_held(wealth: Wealth) -> Int {
+  wealth.saved_income.units + wealth.holdings.sum(holding => holding.balance.units)
+}
+
+// This keeps the creditors' own books, and takes no figure for the debt from the forecast.
+test "no bill is left unpaid while he has something that counts" (world: World) {
+  family = world.family()
+  found = two_years(world.rules(), family)
+  for outlook in [found.home_care, found.residential_care] {
+    var unpaid = 0
+    for at, row in outlook.months {
+      next = outlook.months.get(at + 1)?.wealth else outlook.closing
+      unpaid += (row.funding.he_pays + family.care(outlook.setting).monthly_living_costs).units
+      unpaid -= family.income.sum(source => source.monthly.units)
+      unpaid -= cents_held(row.wealth) - cents_held(next)
+      expect unpaid == 0 or (unpaid > 0 and next.counted(row.month.first_day()) == 0)
+    }
+  }
 }

@@ -40,13 +40,16 @@ pub spec fn Scenario.is_assessed(self, row: Month) -> Bool {
     and row.funding.follows(@means_test, assets + given, income, @care.monthly_fees.units)
 }
 
-// Says that `next` is what he has after the month's income and the costs that he could pay.
+// Says that `next` is what he has and owes after the month's income and all of its costs.
 pub spec fn Scenario.leaves(self, row: Month, next: Wealth) -> Bool {
-  paid = row.funding.he_pays.units + @care.monthly_living_costs.units - row.shortfall.units
-  next.total() == row.wealth.total() + @income.sum(source => source.monthly.units) - paid
+  income = @income.sum(source => source.monthly.units)
+  costs = row.funding.he_pays.units + @care.monthly_living_costs.units
+  next.net_worth() == row.wealth.net_worth() + income - costs
     and spares_exempt(row.wealth, next, row.month.first_day())
     and spends_in_order(row.wealth, next, row.month.first_day())
-    and (row.shortfall == 0 or next.is_spent(row.month.first_day()))
+    and (next.debt == 0 or next.is_spent(row.month.first_day()))
+    and row.shortfall.units == max(costs - income - row.counted_assets.units, 0)
+    and row.shortfall <= next.debt
 }
 
 // Leaves `wealth` as it is after the last month. The result is empty if `last` is before `first`.

@@ -111,10 +111,11 @@ spec fn Terms.runs_through(self, outlook: Outlook, last_month: YearMonth) -> Boo
     and every at, row in outlook.months { @family.first_month.months_until(row.month) == at }
 }
 
-// Says that the forecast starts with his shares, and nothing else.
+// Says that the forecast starts with his shares, nothing else and no debt.
 spec fn starts_from(outlook: Outlook, stakes: [Stake]) -> Bool {
   first = outlook.months.first() else return false
   first.wealth.saved_income == 0
+    and first.wealth.debt == 0
     and first.wealth.holdings.size == stakes.size
     and every at, holding in first.wealth.holdings { holding.balance == stakes[at].shares.his }
 }

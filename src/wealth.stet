@@ -6,12 +6,15 @@ import ./standing { Ground, is_exempt }
 // What's left of his share of one asset.
 pub data Holding { balance: Amount, grounds: List<Ground> }
 
-// Saved income always counts, and is spent first. The holdings are then spent in order.
-pub data Wealth { saved_income: Amount = 0, holdings: List<Holding> }
+// Saved income always counts, and is spent first. The holdings are then spent in order. The debt is
+// the costs that he hasn't paid yet, and doesn't lower what counts.
+pub data Wealth { saved_income: Amount = 0, holdings: List<Holding>, debt: Amount = 0 }
 
 pub spec fn Wealth.total(self) -> Int {
   @saved_income.units + @holdings.sum(holding => holding.balance.units)
 }
+
+pub spec fn Wealth.net_worth(self) -> Int { @total() - @debt.units }
 
 pub spec fn Wealth.exempt_total(self, day: Date) -> Int {
   @holdings.sum(holding => if is_exempt(holding.grounds, day) { holding.balance.units } else { 0 })
@@ -63,12 +66,15 @@ pub spec fn spends_in_order(before: Wealth, after: Wealth, day: Date) -> Bool {
 // Saves what's left of the income, or pays the rest of the costs from whatever counts on that day.
 // Returns the part of the costs that couldn't be paid.
 pub fn Wealth.settle(edit self, income: Amount, costs: Amount, day: Date) -> Amount {
-  claim @total() == (old self).total() + income.units - (costs - result).units
+  claim @net_worth() == (old self).net_worth() + income.units - costs.units
   claim spares_exempt(old self, self, day)
   claim spends_in_order(old self, self, day)
-  claim if result > 0 { @is_spent(day) }
+  claim if @debt > 0 { @is_spent(day) }
 
-  claim result <= max(costs - income, 0)
+  // The month's own costs come before the debt, and what's unpaid of them is added to it.
+  spec means = income.units + (old self).total() - (old self).exempt_total(day)
+  claim result.units == max(costs.units - means, 0)
+  claim result <= @debt
 
   cash = @saved_income + income
   @saved_income = max(cash - costs, 0)
