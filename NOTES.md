@@ -7,7 +7,6 @@ The spec names no country, so these were decided here. Each could move the month
 - **Is capital exactly at a limit above it?** No. He loses a band only when he has more than its limit.
 - **What if he passes the asset test, but his own contribution covers the fees?** He's shown as self-funded, with that reason, so that a band never promises help that comes to nothing.
 - **Does he move from home care to residential care?** Not within one forecast. Each setting is forecast as if he were in it from the first month on.
-- **Are costs that he can't pay a debt?** No. They're shown as a shortfall and then forgotten, even if the home counts later. Carried as a debt, they'd use up the home sooner, and help could start a year or more earlier.
 - **If he has had to draw on the home, can it become exempt again?** Yes, what's left of his share can, as if he had borrowed against it. If it was really sold, the proceeds would go on counting, and the help that's forecast would come too early.
 - **What if an exemption ends in the middle of a month?** His band holds until the next first day, so up to 30 days of help are shown that a daily test would refuse. A gap between two exemptions that includes no first day is in the asset's status, but changes no band.
 - **Do small gifts add up?** No. Each is held against the limit by itself, so with a limit of 250, a hundred gifts of 250 to one person count for nothing. They're all shown. Some places have a limit for each person or year.
@@ -19,8 +18,9 @@ The spec names no country, so these were decided here. Each could move the month
 3. A gift inside the review period is always shown, even if it doesn't count.
 4. When an exemption ends, the forecast counts the asset again, even if that takes his help away.
 5. We're never told that he gets help while what counts is over the limit, or refused help that the rules give.
-6. The forecast neither loses nor invents money, and never spends an asset while it's exempt.
+6. The forecast neither loses nor invents money: each month, what he has less what he owes changes by exactly his income less his costs. It never spends an asset while it's exempt, even on a debt.
 7. Every change of band is shown, in the month that it happens.
+8. He never ends a month owing money while he has something left that counted on its first day.
 
 ## Other rules
 - Each month is judged on its first day, and its band holds for the whole month. The values that are entered are taken as those of the first month's first day, with every listed gift already gone from them.
@@ -32,9 +32,11 @@ The spec names no country, so these were decided here. Each could move the month
 - An exemption covers the whole of every asset of its kind. To exempt only a part, or one car of two, enter the rest as another kind.
 - Exemptions that meet or overlap count as one. One that starts later, as when a relative turns 60, is forecast too.
 - Costs are paid from income, then saved income, then savings, investments and compensation, then other assets, and last the home. Within each group they go in the order listed. Only his own share is spent.
-- Spare income is saved, and always counts. Income that the means test ignores is still his to spend.
+- What he can't pay, he owes, without interest. He starts owing nothing. Each month he pays that month's costs, and then as much of the debt as he can, from the same sources in the same order. A month's shortfall is only the unpaid part of its own costs.
+- The means test doesn't subtract the debt, which lowers his capital only once it's paid.
+- Spare income is saved once he owes nothing, and always counts. Income that the means test ignores is still his to spend.
 - A resident's papers are asked for only if an exemption rests on them, now or later. A gift's are asked for whenever it's in the review period.
 - The summary gives the first four months in which help starts or stops, and counts the rest. Each setting's table has them all.
 - That table gives the reason beside each self-funded row, and has a new row when only the reason changes.
 - Rules aren't read if a `lived_in_by` could match nobody: it has no relations, or no age fits it.
-- These are refused: a forecast that ends before its first month; a second home; a co-owner with the parent's name; a gift, birth, acquisition or start of care after the first month; a missing `acquired` date that a rule needs; and amounts that could add up to more than about 92 thousand trillion.
+- These are refused: a forecast that ends before its first month; a second home; a co-owner with the parent's name; a gift, birth, acquisition or start of care after the first month; a missing `acquired` date that a rule needs; and amounts that could add up to more than about 92 thousand trillion. That covers what he could owe, which is taken as every month's full fees and living costs, less his income.

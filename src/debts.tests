@@ -35,6 +35,20 @@ fn with_house(value: Amount) -> Family {
   }
 }
 
+// Cara makes the house exempt again from 2036-03, when she's 60.
+fn with_small_house() -> Family {
+  var family = with_house(60_000)
+  family.household.push(Resident { ..resident(:child, "1976-02-03"), name: "Cara" })
+  family
+}
+
+// In home care, he has 300 a month to spare once he gets help.
+fn with_spare_income() -> Family {
+  var family = Family { ..after_gift("2022-03-15"), assets: [asset(:home, 120_000)] }
+  family.home_care.monthly_living_costs = 690
+  family
+}
+
 fn Outlook.row(self, text: Str) -> read Month {
   @months.first_where(row => row.month == month(text)) else panic("not in the forecast")
 }
@@ -43,8 +57,13 @@ fn Outlook.first_help(self) -> read Month {
   @months.first_where(row => row.funding.help > 0) else panic("he never gets help")
 }
 
+fn Outlook.unpaid(self, text: Str) -> (Amount, Amount) { (@row(text).shortfall, @row(text).owed) }
+
 test "what he couldn't pay comes out of the house once it counts" {
   outlook = forecast_for(with_house(120_000)).residential_care
+  expect outlook.unpaid("2027-03") == (290, 290)
+  expect outlook.unpaid("2028-08") == (3430, 58_600)
+  expect outlook.unpaid("2028-09") == (0, 0)
   expect outlook.row("2028-09").funding.band is :self_funded
   expect outlook.row("2028-09").counted_assets == 120_000
   expect outlook.row("2028-10").counted_assets == 57_970
@@ -52,6 +71,33 @@ test "what he couldn't pay comes out of the house once it counts" {
   helped = outlook.first_help()
   expect helped.month == month("2029-09") and helped.funding.band is :partial_help
   expect helped.counted_assets == 20_240 and helped.funding.he_pays == 1473.92
+}
+
+test "a house that's too small pays the month's costs, and then part of the debt" {
+  outlook = forecast_for(with_small_house()).residential_care
+  expect outlook.row("2028-09").funding.band is :self_funded
+  expect outlook.row("2028-09").counted_assets == 60_000
+  expect outlook.unpaid("2028-09") == (0, 2030)
+  expect outlook.first_help().month == month("2028-10")
+  expect outlook.first_help().funding.band is :maximum_help
+}
+
+test "spare income repays the debt before any is saved, and an exempt home never does" {
+  outlook = forecast_for(with_spare_income()).home_care
+  months = outlook.months[..10]
+  expect months.map(row => row.shortfall) == [590, 590, 590, 0, 0, 0, 0, 0, 0, 0]
+  expect months.map(row => row.owed) == [590, 1180, 1770, 1470, 1170, 870, 570, 270, 0, 0]
+  expect months.map(row => row.counted_assets) == [0, 0, 0, 0, 0, 0, 0, 0, 0, 30]
+  expect outlook.first_help().month == month("2027-04")
+  expect outlook.first_help().funding.band is :maximum_help
+  expect outlook.closing.holdings[0].balance == 120_000
+}
+
+test "a debt that he can never pay stays, without interest" {
+  outlook = forecast_for(after_gift("2022-03-15")).residential_care
+  expect outlook.first_help().month == month("2027-04")
+  expect outlook.first_help().funding.band is :maximum_help
+  expect outlook.months[2..].all(row => row.owed == 10_290)
 }
 
 fn cents_held(wealth: Wealth) -> Int {

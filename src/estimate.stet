@@ -17,7 +17,7 @@ pub data Outlook {
   setting: Setting,
   standings: List<Standing>,  // on the first day of the first month
   months: List<Month>,        // never empty
-  closing: Wealth,            // what's left after the last month's costs
+  closing: Wealth,            // what he has and owes after the last month's costs
   changes: List<Change>,
 }
 
@@ -129,7 +129,8 @@ fn outlook(
   Outlook { setting, standings, changes: changes.find(scenario, months), months, closing: wealth }
 }
 
-// No sum in a forecast can be more than all that he has and earns, plus a month's costs.
+// No sum in a forecast can be more than all that he has and earns, plus a month's costs, except his
+// debt. That can't be more than every month's costs, less what he earns.
 fn sums_fit(family: Family, last_month: YearMonth) -> Bool {
   claim result == not is_too_large(family, last_month)
 
@@ -137,8 +138,8 @@ fn sums_fit(family: Family, last_month: YearMonth) -> Bool {
   owned = family.assets.sum(asset => i128(asset.value.units))
   given = family.gifts.sum(gift => i128(gift.value.units))
   earned = family.income.sum(source => i128(source.monthly.units)) * months
-  [family.home_care, family.residential_care].all(
-    care => owned + given + earned + care.monthly_fees.units + care.monthly_living_costs.units
-      <= Int.max_value()
-  )
+  [family.home_care, family.residential_care].all(care => {
+    costs = i128(care.monthly_fees.units) + care.monthly_living_costs.units
+    max(owned + given + earned + costs, costs * months - earned) <= Int.max_value()
+  })
 }

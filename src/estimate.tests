@@ -58,3 +58,22 @@ test "amounts that can't be added up are refused" {
 
   expect first_year(family) fails :amounts_too_large
 }
+
+test "costs are refused if he could come to owe more than can be added up" {
+  var family = plain_family()
+  family.gifts = [gift("2026-12-01", 30_000)]  // This keeps him from help all year.
+  family.income = [Income { name: "Pension", kind: :pension, monthly: 1000 }]
+  most = Money.units(Int.max_value() / 12)
+  setting = each(Setting.all)
+  edit care = if setting is :home_care { family.home_care } else { family.residential_care }
+  care.monthly_fees = most + 1000
+  extra: Money = each(0, 0.01)
+  care.monthly_living_costs = extra
+
+  if extra == 0 {
+    found = first_year(family)
+    expect max(found.home_care.closing.debt, found.residential_care.closing.debt) == most * 12
+  } else {
+    expect first_year(family) fails :amounts_too_large
+  }
+}

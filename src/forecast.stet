@@ -22,7 +22,8 @@ pub data Month {
   counted_assets: Amount,
   counted_gifts: Amount,
   funding: Funding,
-  shortfall: Amount,  // the costs that his income and counted assets don't cover
+  shortfall: Amount,  // the month's own costs that his income and counted assets don't cover
+  owed: Amount,       // the debt at the month's end
 }
 
 pub fn Month.counted_capital(self) -> Amount { @counted_assets + @counted_gifts }
@@ -50,6 +51,7 @@ pub spec fn Scenario.leaves(self, row: Month, next: Wealth) -> Bool {
     and (next.debt == 0 or next.is_spent(row.month.first_day()))
     and row.shortfall.units == max(costs - income - row.counted_assets.units, 0)
     and row.shortfall <= next.debt
+    and row.owed == next.debt
 }
 
 // Leaves `wealth` as it is after the last month. The result is empty if `last` is before `first`.
@@ -102,5 +104,13 @@ fn Scenario.live_through(self, month: YearMonth, edit wealth: Wealth) -> Month {
 
   costs = funding.he_pays + @care.monthly_living_costs
   shortfall = wealth.settle(@total_income(), costs, month.first_day())
-  Month { month, wealth: opening, counted_assets, counted_gifts, funding, shortfall }
+  Month {
+    month,
+    wealth: opening,
+    counted_assets,
+    counted_gifts,
+    funding,
+    shortfall,
+    owed: wealth.debt,
+  }
 }

@@ -135,7 +135,8 @@ data Row {
   capital: Int,
   band: Band,
   help: Int,
-  shortfall: Int,
+  shortfall: Int = 0,
+  owed: Int = 0,
 }
 
 data Model { rules: Rules, local: SettingRules, family: Family, care: Care, assets: List<Asset> }
@@ -170,7 +171,8 @@ fn Model.rows(self) -> List<Row> {
   test = @local.means_test
   income = @family.income.sum(source => source.monthly.units)
   benefit = if test.ignored_income.is_empty() { 0 } else { @family.income[1].monthly.units }
-  var left = @assets.map(asset => shares_in_cents(asset, @rules)[0]), saved = 0, rows = List<Row>()
+  var left = @assets.map(asset => shares_in_cents(asset, @rules)[0]), saved = 0, owed = 0
+  var rows = List<Row>()
   for months in 0..forecast_months {
     today = number(@family.first_month.first_day(), months)
     counts = @assets.map(asset => @counts(asset, today))
@@ -185,21 +187,31 @@ fn Model.rows(self) -> List<Row> {
       :maximum_help
     }
 
-    var row = Row { today, saved, left, counts, gifts, capital, band, help, shortfall: 0 }
-    saved += income + help - @care.monthly_fees.units - @care.monthly_living_costs.units
-    for at in 0..left.size {
-      while counts[at] and saved < 0 and left[at] > 0 {
-        left[at] -= 1
-        saved += 1
-      }
-    }
-
-    row.shortfall = max(-saved, 0)
+    var row = Row { today, saved, left, counts, gifts, capital, band, help }
+    saved += income
+    costs = @care.monthly_fees.units - help + @care.monthly_living_costs.units
+    row.shortfall = pay(costs, edit saved, edit left, counts)
+    owed = pay(owed, edit saved, edit left, counts) + row.shortfall
+    row.owed = owed
     rows.push(row)
-    saved = max(saved, 0)
   }
 
   rows
+}
+
+// Pays a bill in cash, and then a cent at a time from the assets that count. Returns what's unpaid.
+fn pay(bill: Int, edit cash: Int, edit left: List<Int>, counts: [Bool]) -> Int {
+  cash -= bill
+  for at in 0..left.size {
+    while counts[at] and cash < 0 and left[at] > 0 {
+      left[at] -= 1
+      cash += 1
+    }
+  }
+
+  unpaid = max(-cash, 0)
+  cash += unpaid
+  unpaid
 }
 
 fn counted_cents(left: [Int], counts: [Bool]) -> Int {
@@ -261,6 +273,7 @@ test "every month of both settings matches the model" (world: World) {
       expect row.funding.band == expected.band
       expect row.funding.help.units == expected.help
       expect row.shortfall.units == expected.shortfall
+      expect row.owed.units == expected.owed
     }
   }
 }

@@ -11,14 +11,16 @@ import ./rules { Rules, SettingRules, Stake }
 import ./standing { Standing, is_exempt }
 import ./wealth { Wealth }
 
-// Says that all that he has, gave and will earn, with one month's costs, is too much for an Int.
+// Says that all that he has, gave and will earn, with one month's costs, is too much for an Int,
+// or that what he'd owe with no help and nothing to spend but his income is.
 pub spec fn is_too_large(family: Family, last_month: YearMonth) -> Bool {
   months = family.first_month.months_until(last_month) + 1
+  income = family.income.sum(source => source.monthly.units)
+  costs = max(monthly_cents(family.home_care), monthly_cents(family.residential_care))
   cents = family.assets.sum(asset => asset.value.units)
     + family.gifts.sum(gift => gift.value.units)
-    + family.income.sum(source => source.monthly.units) * months
-  cents + max(monthly_cents(family.home_care), monthly_cents(family.residential_care))
-    > Int.max_value()
+    + income * months
+  cents + costs > Int.max_value() or (costs - income) * months > Int.max_value()
 }
 
 spec fn monthly_cents(care: Care) -> Int {

@@ -1,4 +1,4 @@
-// What he owns as the months go by, and the order in which he spends it.
+// What he owns and owes as the months go by, and the order in which he spends it.
 import time { Date }
 import ./money { Amount, Money }
 import ./standing { Ground, is_exempt }
@@ -63,8 +63,8 @@ pub spec fn spends_in_order(before: Wealth, after: Wealth, day: Date) -> Bool {
   }
 }
 
-// Saves what's left of the income, or pays the rest of the costs from whatever counts on that day.
-// Returns the part of the costs that couldn't be paid.
+// Pays the costs and then the debt, from the income and then from whatever counts on that day, and
+// saves any income that's left. Returns the part of the costs that couldn't be paid.
 pub fn Wealth.settle(edit self, income: Amount, costs: Amount, day: Date) -> Amount {
   claim @net_worth() == (old self).net_worth() + income.units - costs.units
   claim spares_exempt(old self, self, day)
@@ -76,14 +76,16 @@ pub fn Wealth.settle(edit self, income: Amount, costs: Amount, day: Date) -> Amo
   claim result.units == max(costs.units - means, 0)
   claim result <= @debt
 
-  cash = @saved_income + income
-  @saved_income = max(cash - costs, 0)
-  var unpaid: Amount = max(costs - cash, 0)
+  spare = @saved_income + income - costs - @debt
+  @saved_income = max(spare, 0)
+  var unpaid: Amount = max(-spare, 0)
   for edit holding in @holdings {
     taken = min(holding.counted(day), unpaid)
     holding.balance -= taken
     unpaid -= taken
   }
 
-  unpaid
+  shortfall = max(unpaid - @debt, 0)
+  @debt = unpaid
+  shortfall
 }

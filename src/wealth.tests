@@ -36,3 +36,17 @@ test "costs go unpaid before an exempt holding is spent" {
   expect wealth.settle(0, 400, day("2027-01-01")) == 50
   expect wealth.amounts() == [0, 0, 1000, 0]
 }
+
+test "the month's costs are paid before the debt, and neither from an exempt holding" {
+  var wealth = Wealth { ..three_holdings(), debt: 500 }
+  expect wealth.settle(30, 200, day("2027-01-01")) == 0
+  expect wealth.amounts() == [0, 0, 1000, 0] and wealth.debt == 320
+}
+
+test "only the income that's left after the debt is saved" {
+  var wealth = Wealth { holdings: [], debt: 30 }
+  expect wealth.settle(30, 10, day("2027-01-01")) == 0
+  expect wealth.saved_income == 0 and wealth.debt == 10
+  expect wealth.settle(30, 10, day("2027-02-01")) == 0
+  expect wealth.saved_income == 10 and wealth.debt == 0
+}
