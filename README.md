@@ -19,7 +19,8 @@ The first report is in [examples/report.txt](examples/report.txt), and its summa
       Help STOPS in 2028-09.
       Help starts in 2030-07.
 
-The forecast runs for 20 years, or `--through` a month that you choose. `--monthly` lists every month.
+The forecast runs for 20 years, or `--through` a month that you choose. `--monthly` lists every month,
+with the part of its costs that he can't pay (`Shortfall`) and his debt at its end (`Owed`).
 The exit code is 1 if a file can't be used, 2 for a wrong command line, and 3 if output was lost.
 
 ## What to enter
@@ -66,11 +67,23 @@ His capital is his share of each counted asset, plus any income he has saved and
 | partial help | Capital is above that, and at or below the upper limit | That, and the tariff |
 | self-funded | Capital or income is over its limit, or what he'd pay covers the fees | All the fees |
 
+## When he can't pay
+
+What he can't pay, he owes, and he pays it as soon as he has spare income or an asset that counts. That
+setting's summary then ends with when he falls behind, the most that he owes, and either the month of
+his last repayment or what he still owes:
+
+    He falls behind in 2027-03, and owes as much as 58,600.00 (in 2028-08).
+    He has paid it all by the end of 2028-09.
+
+If the family pays those costs and wants nothing back, help may start later than forecast.
+
 ## As a library
 
 Only src/main.stet reads or prints anything. Another Stet program adds this folder with
 `stet add DIR care/care_funding`. Its `estimate` takes a `Rules`, a `Family` and the last month, and
-returns plain data. care_funding.stet lists the types, and passes the call on to `estimate.of` in src/.
+returns plain data, in which each month has its `funding`, its `shortfall` and what's `owed` at its end.
+care_funding.stet lists the types, and passes the call on to `estimate.of` in src/.
 
 ```stet
 import time { YearMonth }

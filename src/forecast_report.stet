@@ -1,4 +1,5 @@
 // The parts of the report that describe one setting's forecast.
+import unicode { Align }
 import ./bands { Refusal }
 import ./changes { Cause }
 import ./estimate { Outlook }
@@ -10,7 +11,7 @@ import ./rules { Stake }
 // Capital that hovers at the limit can turn help on and off every few months.
 const turns_in_summary = 4
 
-// Gives his band now, and the months in which help starts and stops.
+// Gives his band now, the months in which help starts and stops, and what becomes of any debt.
 pub fn summary(outlook: Outlook) -> Text {
   first = outlook.months[0]
   last = outlook.months[outlook.months.size - 1]
@@ -38,7 +39,25 @@ pub fn summary(outlook: Outlook) -> Text {
     sentences.push("When the forecast ends in {last.month}, he gets {last.funding.band.title}.")
   }
 
+  sentences.append(debt_sentences(outlook.months))
   line(sentences[0]) + sentences[1..].map(sentence => line("  {sentence}")).join("")
+}
+
+fn debt_sentences(months: [Month]) -> List<Text> {
+  behind = months.first_where(row => row.shortfall > 0) else return []
+  worst = months.max_by(row => row.owed) else panic("there's a month with a shortfall")
+  last = months[months.size - 1]
+  outcome = if last.owed > 0 {
+    "When the forecast ends, he still owes {amount(last.owed)}."
+  } else {
+    repaid = months.last_where(row => row.wealth.debt > 0) else panic("he owed, and no longer does")
+    "He has paid it all by the end of {repaid.month}."
+  }
+
+  [
+    "He falls behind in {behind.month}, and owes as much as {amount(worst.owed)} (in {worst.month}).",
+    outcome,
+  ]
 }
 
 table refusal_text(refusal: Refusal) -> Str {
@@ -63,24 +82,18 @@ pub fn details(family: Family, stakes: [Stake], outlook: Outlook) -> Text {
     rows.push(figures(row) + [why.join("; ")])
   }
 
-  month_table(rows, "Why") + sales(stakes, outlook) + shortfalls(outlook.months)
+  month_table(rows, ["Why"]) + sales(stakes, outlook) + shortfalls(outlook.months)
 }
 
 pub fn every_month(outlook: Outlook) -> Text {
-  month_table(outlook.months.map(row => figures(row) + [amount(row.shortfall)]), "Shortfall")
+  rows = outlook.months.map(row => figures(row) + [amount(row.shortfall), amount(row.owed)])
+  month_table(rows, ["Shortfall", "Owed"])
 }
 
-fn month_table(rows: List<List<Text>>, last_heading: Str) -> Text {
-  headings: List<Text> = [
-    "Month",
-    "Band",
-    "Counted assets",
-    "Counted gifts",
-    "He pays",
-    "Help",
-    last_heading,
-  ]
-  columns(headings, rows, [:left, :left, :right, :right, :right, :right])
+fn month_table(rows: List<List<Text>>, last_headings: List<Text>) -> Text {
+  headings: List<Text> = ["Month", "Band", "Counted assets", "Counted gifts", "He pays", "Help"]
+  alignments: List<Align> = [:left, :left, :right, :right, :right, :right, :left, :right]
+  columns(headings + last_headings, rows, alignments)
 }
 
 fn figures(row: Month) -> List<Text> {

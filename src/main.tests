@@ -47,9 +47,19 @@ test "--monthly lists every month" with scenarios {
       .filter(row => row.starts_with("2027-02"))
       .map(row => row.words().list().join(" "))
     expect rows == [
-      "2027-02 self-funded 31,110.00 8,000.00 1,400.00 0.00 0.00",
-      "2027-02 self-funded 28,570.00 8,000.00 4,800.00 0.00 0.00",
+      "2027-02 self-funded 31,110.00 8,000.00 1,400.00 0.00 0.00 0.00",
+      "2027-02 self-funded 28,570.00 8,000.00 4,800.00 0.00 0.00 0.00",
     ]
+  })
+}
+
+test "the example family never owes anything" with scenarios {
+  with_examples(() => {
+    output = run_command("rules family --monthly").stdout
+    tables =
+      output.split_text("\n\n").filter(table_text => table_text.contains("Shortfall  Owed\n"))
+    rows = tables.flat_map(table_text => table_text.lines()[1..].map(row => "{row}"))
+    expect rows.size == 2 * 240 and rows.all(row => row.ends_with(" 0.00"))
   })
 }
 

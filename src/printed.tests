@@ -81,10 +81,29 @@ fn summary(setting: Setting, months: [Month]) -> List<Text> {
   last = months[months.size - 1]
   outcome = refusal(last).map(why => "no help, as {why}") else words(last.funding.band.name)
   lines.push("When the forecast ends in {last.month}, he gets {outcome}.")
-  lines
+  lines + debt(months)
 }
 
-test "the summary gives the months in which help starts and stops" (world: World) {
+fn debt(months: [Month]) -> List<Text> {
+  var behind = "", peak = "", repaid = "", most: Money = 0, owed: Money = 0
+  for row in months {
+    if behind == "" and row.owed > 0 { behind = "{row.month}" }
+    if row.owed < owed { repaid = "{row.month}" }
+    if row.owed > most {
+      most = row.owed
+      peak = "{row.month}"
+    }
+
+    owed = row.owed
+  }
+
+  if most == 0 { return [] }
+  start = "He falls behind in {behind}, and owes as much as {money(most)} (in {peak})."
+  if owed == 0 { return [start, "He has paid it all by the end of {repaid}."] }
+  [start, "When the forecast ends, he still owes {money(owed)}."]
+}
+
+test "the summary gives the months in which help starts and stops, and any debt" (world: World) {
   printed = Printed(world)
   lines = printed.paragraphs[1]
   expect lines[1..lines.size - 1]
@@ -243,9 +262,10 @@ test "the table's latest row gives each month's band, and any reason for no help
 test "the monthly table has every month's figures" (world: World) {
   printed = Printed(world)
   for setting in Setting.all {
-    rows = printed.outlook(setting).months.map(row => "{figures(row)} | {money(row.shortfall)}")
+    rows = printed.outlook(setting).months
+      .map(row => "{figures(row)} | {money(row.shortfall)} | {money(row.owed)}")
     expect printed.paragraphs[start_of(setting) + 2]
-      == table_of("{month_headings} | Shortfall", rows)
+      == table_of("{month_headings} | Shortfall | Owed", rows)
   }
 }
 
