@@ -107,6 +107,20 @@ test "mistakes in the family's file are refused" with scenarios {
   })
 }
 
+// Runs the command with 60,000 in savings, of which he and two co-owners have a part each.
+fn with_co_owners(first: Str, second: Str) -> CommandResult {
+  owners = `[{"name": "` + first + `", "parts": 1}, {"name": "` + second + `", "parts": 1}]`
+  with_family("26000", `60000, "joint": {"his_parts": 1, "co_owners": ` + owners + "}")
+}
+
+test "a co-owner who's listed twice is refused, and doesn't shrink his share" with scenarios {
+  with_examples(() => {
+    expect with_co_owners("Ann", "ann") == refusal("ann is listed twice as a co-owner of Savings")
+    expect with_co_owners("Ann Smith", "Ann Jones").stdout
+      .contains("60,000.00  20,000.00  Ann Smith 20,000.00, Ann Jones 20,000.00")
+  })
+}
+
 test "mistakes in the rules are refused" with scenarios {
   with_examples(() => {
     expect with_rules("min_age", "minimum_age") == refusal(
