@@ -4,7 +4,7 @@ import json { Json }
 import time { Date, YearMonth }
 import unicode
 import ./money { Amount }
-import ./shares { Joint }
+import ./shares { CoOwner, Joint }
 
 pub table Setting  | title: Str {
   home_care        | "home care"
@@ -120,9 +120,19 @@ spec fn Family.shares_with_himself(self, asset: Asset) -> Bool {
   asset.joint is some(joint) and joint.co_owners.any(owner => @is_parent(owner.name))
 }
 
+// Says that no two co-owners have the same name, so that nobody gets a second share.
+spec fn are_distinct(owners: [CoOwner]) -> Bool {
+  every at, owner in owners {
+    every earlier in 0..at {
+      unicode.name_key(owners[earlier].name) != unicode.name_key(owner.name)
+    }
+  }
+}
+
 pub spec fn Family.has_mistake(self) -> Bool {
   @assets.count(asset => asset.kind is :home) > 1
     or @assets.any(asset => @shares_with_himself(asset) or @is_future(asset.acquired))
+    or @assets.any(asset => asset.joint is some(joint) and not are_distinct(joint.co_owners))
     or @gifts.any(gift => @is_future(gift.date))
     or @household.any(resident => @is_future(resident.born))
     or @is_future(@home_care.started)
