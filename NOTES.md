@@ -10,7 +10,6 @@ The spec names no country, so these were decided here. Each could move the month
 - **If he has had to draw on the home, can it become exempt again?** Yes, what's left of his share can, as if he had borrowed against it. If it was really sold, the proceeds would go on counting, and the help that's forecast would come too early.
 - **What if an exemption ends in the middle of a month?** His band holds until the next first day, so up to 30 days of help are shown that a daily test would refuse. A gap between two exemptions that includes no first day is in the asset's status, but changes no band.
 - **Do small gifts add up?** No. Each is held against the limit by itself, so with a limit of 250, a hundred gifts of 250 to one person count for nothing. They're all shown. Some places have a limit for each person or year.
-- **Are two co-owners with the same name one person?** No, they're two. So someone who's listed twice gets two equal shares where the rules presume equal ones, and his own comes out too small. The alternative is to refuse the entry.
 
 ## Rules that must always hold
 1. Only Dad's share of a joint asset counts, and all the shares add up to its value, to the cent.
@@ -39,4 +38,5 @@ The spec names no country, so these were decided here. Each could move the month
 - The summary gives the first four months in which help starts or stops, and counts the rest. Each setting's table has them all.
 - That table gives the reason beside each self-funded row, and has a new row when only the reason changes.
 - Rules aren't read if a `lived_in_by` could match nobody: it has no relations, or no age fits it.
-- These are refused: a forecast that ends before its first month; a second home; a co-owner with the parent's name; a gift, birth, acquisition or start of care after the first month; a missing `acquired` date that a rule needs; and amounts that could add up to more than about 92 thousand trillion. That covers what he could owe, which is taken as every month's full fees and living costs, less his income.
+- These are refused: a forecast that ends before its first month; a second home; a co-owner with the parent's name; two co-owners of one asset with the same name; a gift, birth, acquisition or start of care after the first month; a missing `acquired` date that a rule needs; and amounts that could add up to more than about 92 thousand trillion. That covers what he could owe, which is taken as every month's full fees and living costs, less his income.
+- Two names are the same if they differ only in case, in spaces at either end, or in how an accent was typed. One person may co-own several assets.

@@ -44,7 +44,7 @@ monthly (multiply a weekly one by 52/12). A `?` marks what may be left out. Unkn
 | Field | Each has |
 |-|-|
 | `assets` | `name`, `kind`, `value` (of the whole asset, less any loan secured on it), `acquired`? and `joint`? |
-| `joint` | `his_parts`, and `co_owners` with a `name` and `parts` each. With 1, 1 and 1, he owns a third. List each person once |
+| `joint` | `his_parts`, and `co_owners` with a `name` and `parts` each. With 1, 1 and 1, he owns a third. Two co-owners of one asset can't have the same name |
 | `gifts` | `to`, `relation`, `date` and `value` |
 | `income` | `name`, `kind` and `monthly` |
 | `household` | `name`, `relation`, `born`, `disabled`?, `carer`? and `moves_out`?, for each other person who lives in his home |

@@ -88,6 +88,7 @@ pub Family is Json
 pub type Mistake =
   | second_home(asset: Text)
   | own_co_owner(asset: Text)
+  | repeated_co_owner(asset: Text, name: Text)
   | in_the_future(what: Text, date: Date)
 
 Mistake is Shown {
@@ -95,6 +96,7 @@ Mistake is Shown {
     match self {
       :second_home(asset) => "{asset} is a second home, so its kind has to be other_property"
       :own_co_owner(asset) => "he's listed as a co-owner of {asset}, but his share is his_parts"
+      :repeated_co_owner(asset, name) => "{name} is listed twice as a co-owner of {asset}"
       :in_the_future(what, date) => "{what} is dated {date}, which is after first_month"
     }
   }
@@ -152,6 +154,10 @@ pub fn Family.check(self) fails Mistake {
       fail Mistake.own_co_owner(asset.name)
     }
 
+    if asset.joint is some(joint) and repeated_name(joint.co_owners) is some(name) {
+      fail Mistake.repeated_co_owner(asset.name, name)
+    }
+
     if asset.acquired is some(date) { @check_past("acquiring {asset.name}", date) }
   }
 
@@ -164,6 +170,17 @@ pub fn Family.check(self) fails Mistake {
 }
 
 fn Family.is_parent(self, name: Str) -> Bool { unicode.name_key(name) == unicode.name_key(@parent) }
+
+fn repeated_name(owners: [CoOwner]) -> Text? {
+  claim (result is none) == are_distinct(owners)
+
+  var seen = Set<Text>()
+  for owner in owners {
+    if not seen.add(unicode.name_key(owner.name)) { return owner.name }
+  }
+
+  none
+}
 
 fn Family.check_past(self, what: Str, date: Date) {
   claim fails == @is_future(date)
