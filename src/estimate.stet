@@ -132,6 +132,7 @@ fn outlook(
 // No sum in a forecast can be more than all that he has and earns, plus a month's costs, except his
 // debt. That can't be more than every month's costs, less what he earns.
 fn sums_fit(family: Family, last_month: YearMonth) -> Bool {
+  proved require family.first_month <= last_month
   claim result == not is_too_large(family, last_month)
 
   months = family.first_month.months_until(last_month) + 1
