@@ -81,6 +81,17 @@ test "the report warns of a sale in the forecast's last month" with scenarios {
   })
 }
 
+test "the report warns that a home he drew on is exempt again only if he borrowed" with scenarios {
+  with_examples(() => {
+    warnings = """
+      From 2028-12, he'd have to sell or borrow against Family home.
+      From 2036-03, Family home is exempt only if he borrowed against it. If it was sold, what's left still counts.
+      """
+    expect run_command("rules family --through 2036-03").stdout.contains(warnings)
+    expect not run_command("rules family --through 2036-02").stdout.contains("only if he borrowed")
+  })
+}
+
 test "a name can't forge a line or drive the terminal" with scenarios {
   with_examples(() => {
     name = each("Arthur", "Family home", "Ben", "Eli", "Work pension")
