@@ -198,11 +198,21 @@ fn Printed.warnings(self, outlook: Outlook) -> List<Text> {
   var lines = List<Text>()
   for at, stake in @found.stakes {
     if stake.asset.kind is :savings { continue }
+    var is_drawn_on = false
     for index, row in outlook.months {
-      next = outlook.months.get(index + 1)?.wealth else outlook.closing
-      if next.holdings[at].balance < row.wealth.holdings[at].balance {
-        lines.push("From {row.month}, he'd have to sell or borrow against {stake.asset.name}.")
+      holding = row.wealth.holdings[at]
+      is_exempt = holding.grounds.any(ground => ground.covers(row.month.first_day()))
+      if is_drawn_on and is_exempt and holding.balance > 0 {
+        lines.push(
+          "From {row.month}, {stake.asset.name} is exempt only if he borrowed against it. If it was sold, what's left still counts."
+        )
         break
+      }
+
+      next = outlook.months.get(index + 1)?.wealth else outlook.closing
+      if not is_drawn_on and next.holdings[at].balance < holding.balance {
+        lines.push("From {row.month}, he'd have to sell or borrow against {stake.asset.name}.")
+        is_drawn_on = true
       }
     }
   }
