@@ -7,7 +7,6 @@ The spec names no country, so these were decided here. Each could move the month
 - **Is capital exactly at a limit above it?** No. He loses a band only when he has more than its limit.
 - **What if he passes the asset test, but his own contribution covers the fees?** He's shown as self-funded, with that reason, so that a band never promises help that comes to nothing.
 - **Does he move from home care to residential care?** Not within one forecast. Each setting is forecast as if he were in it from the first month on.
-- **If he has had to draw on the home, can it become exempt again?** Yes, what's left of his share can, as if he had borrowed against it. If it was really sold, the proceeds would go on counting, and the help that's forecast would come too early.
 - **What if an exemption ends in the middle of a month?** His band holds until the next first day, so up to 30 days of help are shown that a daily test would refuse. A gap between two exemptions that includes no first day is in the asset's status, but changes no band.
 - **Do small gifts add up?** No. Each is held against the limit by itself, so with a limit of 250, a hundred gifts of 250 to one person count for nothing. They're all shown. Some places have a limit for each person or year.
 
@@ -34,6 +33,7 @@ The spec names no country, so these were decided here. Each could move the month
 - What he can't pay, he owes, without interest. He starts owing nothing. Each month he pays that month's costs, and then as much of the debt as he can, from the same sources in the same order. A month's shortfall is only the unpaid part of its own costs.
 - The means test doesn't subtract the debt, which lowers his capital only once it's paid.
 - Spare income is saved once he owes nothing, and always counts. Income that the means test ignores is still his to spend.
+- What's left of an asset that he has drawn on can become exempt again, as if he had borrowed against it. Directly after its "sell or borrow" line, the report warns of the first later month that begins with it exempt and some of his share left.
 - A resident's papers are asked for only if an exemption rests on them, now or later. A gift's are asked for whenever it's in the review period.
 - The summary gives the first four months in which help starts or stops, and counts the rest. Each setting's table has them all.
 - That table gives the reason beside each self-funded row, and has a new row when only the reason changes.

@@ -78,6 +78,13 @@ his last repayment or what he still owes:
 
 If the family pays those costs and wants nothing back, help may start later than forecast.
 
+## Selling or borrowing
+
+The report says when he'd have to sell or borrow against an asset. The entries can't tell which he'd
+do, so the forecast assumes that he borrows, and what's left of his share can become exempt again. If
+it was really sold, what's left still counts, and help may come later or be less than forecast. The
+report warns of the first month in which an exemption rests on that assumption.
+
 ## As a library
 
 Only src/main.stet reads or prints anything. Another Stet program adds this folder with

@@ -56,6 +56,7 @@ Month    Band          Counted assets  Counted gifts   He pays      Help  Why
 2030-07  partial help       20,512.61           0.00  1,482.58  3,317.42  his assets have run down
 2036-03  maximum help            0.00           0.00  1,370.00  3,430.00  Family home has become exempt; his assets have run down
 From 2028-12, he'd have to sell or borrow against Family home.
+From 2036-03, Family home is exempt only if he borrowed against it. If it was sold, what's left still counts.
 
 FACTS THAT NEED DOCUMENTS
 - What Joint account is worth (a statement or a valuation)

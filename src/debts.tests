@@ -95,6 +95,14 @@ test "a house that's too small pays the month's costs, and then part of the debt
   ]
 }
 
+test "a house that the debt used up gets no warning when it's exempt again" {
+  family = with_small_house()
+  found = forecast_for(family)
+  details = forecast_report.details(family, found.stakes, found.residential_care)
+  expect details.contains("From 2028-09, he'd have to sell or borrow against House.")
+  expect not details.contains("only if he borrowed")
+}
+
 test "spare income repays the debt before any is saved, and an exempt home never does" {
   outlook = forecast_for(with_spare_income()).home_care
   months = outlook.months[..10]

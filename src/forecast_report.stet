@@ -1,4 +1,5 @@
 // The parts of the report that describe one setting's forecast.
+import time { YearMonth }
 import unicode { Align }
 import ./bands { Refusal }
 import ./changes { Cause }
@@ -7,6 +8,7 @@ import ./family { Family }
 import ./forecast { Month }
 import ./layout { amount, columns, line }
 import ./rules { Stake }
+import ./standing { is_exempt }
 
 // Capital that hovers at the limit can turn help on and off every few months.
 const turns_in_summary = 4
@@ -122,9 +124,22 @@ fn sales(stakes: [Stake], outlook: Outlook) -> Text {
     row = outlook.months.last_where(each => each.wealth.holdings[at].balance == stake.shares.his)
       else panic("the first month starts with his whole share")
     warnings.add(line("From {row.month}, he'd have to sell or borrow against {stake.asset.name}."))
+    if exempt_again(outlook.months, at, row.month) is some(again) {
+      warning = "From {again}, {stake.asset.name} is exempt only if he borrowed against it."
+      warnings.add(line("{warning} If it was sold, what's left still counts."))
+    }
   }
 
   warnings
+}
+
+// Returns the first month after the sale that begins with the asset exempt and some of it left. The
+// entries can't tell whether he sold or borrowed, and the forecast assumes that he borrowed.
+fn exempt_again(months: [Month], at: Size, sale: YearMonth) -> YearMonth? {
+  months.first_where(row => {
+    holding = row.wealth.holdings[at]
+    row.month > sale and holding.balance > 0 and is_exempt(holding.grounds, row.month.first_day())
+  })?.month
 }
 
 fn shortfalls(months: [Month]) -> Text {
