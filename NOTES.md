@@ -1,14 +1,7 @@
 # Notes
 
 ## Open questions about the spec
-The spec names no country, so these were decided here. Each could move the month in which help starts.
-
-- **Does a gift count, or is it only shown?** It counts in full, as if he still had it, until it leaves the review period. The rules may excuse small gifts, and gifts to some relations. Places that wear a gift down month by month, or set a penalty period, aren't modelled.
-- **Is capital exactly at a limit above it?** No. He loses a band only when he has more than its limit.
-- **What if he passes the asset test, but his own contribution covers the fees?** He's shown as self-funded, with that reason, so that a band never promises help that comes to nothing.
-- **Does he move from home care to residential care?** Not within one forecast. Each setting is forecast as if he were in it from the first month on.
-- **What if an exemption ends in the middle of a month?** His band holds until the next first day, so up to 30 days of help are shown that a daily test would refuse. A gap between two exemptions that includes no first day is in the asset's status, but changes no band.
-- **Do small gifts add up?** No. Each is held against the limit by itself, so with a limit of 250, a hundred gifts of 250 to one person count for nothing. They're all shown. Some places have a limit for each person or year.
+None.
 
 ## Rules that must always hold
 1. Only Dad's share of a joint asset counts, and all the shares add up to its value, to the cent.
@@ -21,8 +14,14 @@ The spec names no country, so these were decided here. Each could move the month
 8. He never ends a month owing money while he has something left that counted on its first day.
 
 ## Other rules
-- Each month is judged on its first day, and its band holds for the whole month. The values that are entered are taken as those of the first month's first day, with every listed gift already gone from them.
-- The review period reaches back from that day, and includes the day that it reaches.
+- Each setting is forecast by itself, as if he were in it from the first month on.
+- Each month is judged on its first day, and its band holds until the next first day, even if an exemption ends in between. A gap between two exemptions that includes no first day is in the asset's status, but changes no band.
+- The values that are entered are taken as those of the first month's first day, with every listed gift already gone from them.
+- Capital that's exactly at a limit isn't above it.
+- If he passes the asset test but his own contribution covers the fees, he's self-funded, with that reason.
+- A gift counts in full, as if he still had it, until it leaves the review period, unless the rules excuse it.
+- Small gifts don't add up. Each is held against the limit by itself, and they're all shown.
+- The review period reaches back from the month's first day, and includes the day that it reaches.
 - An odd cent of a joint asset goes to the owner who lost most by rounding, and in a tie to him.
 - Care that hasn't started is taken to start on the first month's first day.
 - If care started or an asset was acquired later in the first month, he's taken to have been in that care, or to have had the asset, from the first day. So a period that runs from that date covers the days before it too. A baby born later in the month exempts the home only from its birth.

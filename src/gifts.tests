@@ -16,6 +16,10 @@ test "a small gift, or one to an excused relation, doesn't count" {
   expect treated(Gift { ..gift("2026-01-01", 5000), relation: :partner }) == :excused_recipient
 }
 
+test "small gifts to one person don't add up" {
+  expect rules.counted_total(List.filled(100, gift("2026-01-01", 250)), month("2027-01")) == 0
+}
+
 test "a gift counts until it leaves the review period" {
   gifts = [gift("2024-03-15", 5000), gift("2026-01-01", 100), gift("2025-01-01", 700)]
   expect rules.leaves_review(gifts[0]) == month("2029-04")
