@@ -20,10 +20,11 @@ copies() {
   awk -v count="$1" -v item="$2" 'BEGIN { for (i = 1; i <= count; i++) print (i > 1 ? "," : "") item }'
 }
 
-# Writes a family with $1 joint accounts, of which he owns 100 each, and $1 gifts of 1.
+# Writes a family with $1 joint accounts, of which he owns 100 each, and $1 gifts of 1. His living
+# costs are $2, or nothing.
 write_family() {
   joint='{"his_parts": 1, "co_owners": [{"name": "Ann", "parts": 2}]}'
-  care='{"monthly_fees": 10000, "monthly_living_costs": 0}'
+  care='{"monthly_fees": 10000, "monthly_living_costs": '"${2:-0}"'}'
   cat > family.json <<END
 {
   "parent": "Arthur",
@@ -55,6 +56,12 @@ expect_count 10000 'Ben  *1.00  counted'
 write_family 20
 "$PROGRAM" rules.json family.json --through 9999-12 --monthly > out
 expect_count 2 '^9999-12  maximum help'
+
+# His 2,000 pays the living costs for 20 of the 95,676 months, and he owes the rest.
+write_family 20 100
+"$PROGRAM" rules.json family.json --through 9999-12 --monthly > out
+expect_count 2 '^9999-12  maximum help.* 9,565,600.00$'
+expect_count 2 'he still owes 9,565,600.00'
 
 code=0
 "$PROGRAM" rules.json missing.json > out 2>&1 || code=$?
