@@ -111,7 +111,7 @@ wording.
 - It gives an estimate unless the entries have one of the faults that NOTES.md lists, and it always
   refuses those. Whether two spellings are the same name is only tested.
 - Every asset is there once. Its shares add up to its value exactly, and each owner's is within a cent
-  of the fraction that the rules accept. Each forecast starts with his shares, and nothing more.
+  of the fraction that the rules accept. Each forecast starts with his shares, nothing more and no debt.
 - An asset is exempt on just the days when some rule's conditions hold, with weeks, months and ages
   counted by the calendar. A period only sets an end, so it also covers the days of the first month
   before it starts. An asset is classified as counted only if no rule exempts it on the first day, as
@@ -119,13 +119,16 @@ wording.
 - Every gift is listed, with whether it counts, a true reason if it doesn't, and the month in which it
   leaves the review period.
 - The forecast has every month from the first through the last. Each counts what isn't exempt on its
-  first day and the gifts that count in it. Its band and help follow the means test, and a refusal's
-  reason is true. So he gets no help in a month that starts with an asset over the upper limit that
-  isn't exempt, even if it was exempt before.
+  first day and the gifts that count in it, with nothing taken off for a debt. Its band and help follow
+  the means test, and a refusal's reason is true. So he gets no help in a month that starts with an
+  asset over the upper limit that isn't exempt, even if it was exempt before.
 - His payment and the help add up to the fees, and a band with help always has some.
-- In each month, including the last, what he has changes by exactly his income less the costs that he
-  paid. Nothing is spent that's exempt on the month's first day, and costs go unpaid only when nothing
-  that counts is left. Saved income goes first, then money at hand, then other assets, and last the home.
+- In each month, including the last, what he has less what he owes changes by exactly his income less
+  his costs. Nothing is spent that's exempt on the month's first day. Saved income goes first, then money
+  at hand, then other assets, and last the home.
+- He never ends a month owing money while he has saved income, or anything else that counted on its
+  first day. A month's shortfall is exactly the part of its own costs that his income and counted assets
+  don't cover, and its `owed` is the debt at its end.
 - The changes of band are exactly the months whose band differs from the one before, each once and in
   order.
 - The facts that need documents are exactly the undocumented ones among: each asset's value and
@@ -139,7 +142,7 @@ The proofs stop at the `Estimate`. These are only tested:
 | What | How |
 |-|-|
 | Who gets an odd cent, the order of spending within a group, the causes of a change of band, and the rule and resident that are named beside an exemption | Against a slow model on generated families (src/model.tests), which also checks the shares, classifications, months and changes a second way |
-| That the printed report says what the estimate does | By reading it back on generated families (src/printed.tests), and against examples/report.txt |
+| That the printed report says what the estimate does, including its lines on debt and its warnings | By reading it back on generated families (src/printed.tests), and against examples/report.txt |
 | Reading the files, the message for a refusal, exit codes, and that care_funding.stet passes its call on | By examples |
 
 Overflow, indexes and a few internal assumptions are checked at run time, where a failure would stop
