@@ -161,7 +161,6 @@ pub fn Family.check(self) fails Mistake {
     if asset.acquired is some(date) { @check_past("acquiring {asset.name}", date) }
   }
 
-  prove not @assets.any(asset => @shares_with_himself(asset))
   for gift in @gifts { @check_past("the gift to {gift.to}", gift.date) }
   for resident in @household { @check_past("the birth of {resident.name}", resident.born) }
   for setting in Setting.all {
