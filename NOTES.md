@@ -12,9 +12,11 @@ None.
 6. The forecast neither loses nor invents money: each month, what he has less what he owes changes by exactly his income less his costs. It never spends an asset while it's exempt, even on a debt.
 7. Every change of band is shown, in the month that it happens.
 8. He never ends a month owing money while he has something left that counted on its first day.
+9. With a planned move, every month before it is exactly as in the home care forecast, and every month from it is judged by residential care's rules. The move itself neither gives nor takes a cent, and rules 1 to 8 hold across it.
+10. A planned move changes neither of the other two forecasts.
 
 ## Other rules
-- Each setting is forecast by itself, as if he were in it from the first month on.
+- Each setting is forecast by itself, as if he were in it from the first month on. A planned move adds a third forecast, in which he's in home care before its date and in residential care from it.
 - Each month is judged on its first day, and its band holds until the next first day, even if an exemption ends in between. A gap between two exemptions that includes no first day is in the asset's status, but changes no band.
 - The values that are entered are taken as those of the first month's first day, with every listed gift already gone from them.
 - Capital that's exactly at a limit isn't above it.
@@ -23,7 +25,7 @@ None.
 - Small gifts don't add up. Each is held against the limit by itself, and they're all shown.
 - The review period reaches back from the month's first day, and includes the day that it reaches.
 - An odd cent of a joint asset goes to the owner who lost most by rounding, and in a tie to him.
-- Care that hasn't started is taken to start on the first month's first day.
+- In a setting's own forecast, care that hasn't started is taken to start on the first month's first day.
 - If care started or an asset was acquired later in the first month, he's taken to have been in that care, or to have had the asset, from the first day. So a period that runs from that date covers the days before it too. A baby born later in the month exempts the home only from its birth.
 - A period of months ends on the same day of a later month, or on that month's last day if it's too short, and the asset counts from that day. Likewise, someone born on 29 February has their birthday on the 28th in other years.
 - An exemption covers the whole of every asset of its kind. To exempt only a part, or one car of two, enter the rest as another kind.
@@ -33,9 +35,14 @@ None.
 - The means test doesn't subtract the debt, which lowers his capital only once it's paid.
 - Spare income is saved once he owes nothing, and always counts. Income that the means test ignores is still his to spend.
 - What's left of an asset that he has drawn on can become exempt again, as if he had borrowed against it. Directly after its "sell or borrow" line, the report warns of the first later month that begins with it exempt and some of his share left.
-- A resident's papers are asked for only if an exemption rests on them, now or later. A gift's are asked for whenever it's in the review period.
-- The summary gives the first four months in which help starts or stops, and counts the rest. Each setting's table has them all.
+- A resident's papers are asked for only if an exemption rests on them, now or later, in any of the forecasts. The planned date needs none. A gift's are asked for whenever it's in the review period.
+- The summary gives the first four months in which help starts or stops, and counts the rest. Each forecast's table has them all.
 - That table gives the reason beside each self-funded row, and has a new row when only the reason changes.
 - Rules aren't read if a `lived_in_by` could match nobody: it has no relations, or no age fits it.
 - These are refused: a forecast that ends before its first month; a second home; a co-owner with the parent's name; two co-owners of one asset with the same name; a gift, birth, acquisition or start of care after the first month; a missing `acquired` date that a rule needs; and amounts that could add up to more than about 92 thousand trillion. That covers what he could owe, which is taken as every month's full fees and living costs, less his income.
 - Two names are the same if they differ only in case, in spaces at either end, or in how an accent was typed. One person may co-own several assets.
+- A planned move is refused if it's on or before the first month's first day, if it's before home care started, or if residential care has started. It may be on the day that home care started, or after the last month.
+- At the move, home care's exemptions end if they haven't already. Residential care's begin no earlier, and their `after_care_starts` periods run from its date. Gifts, ages and `after_acquiring` periods keep their dates.
+- With the move, an asset's status follows the setting that he's in on each day, even beyond the last month. Beside it are home care's exemptions and then residential care's, each with its days in that forecast, and none that covers no day.
+- That forecast's table has a row for his first month in residential care, even if the band stays. Its Why gives the move, the assets with something left that start to count, those that stop, the counted gifts that drop out and any reason for no help, and nothing else.
+- A program that uses the library needs no change for the move. So `estimate` leaves a planned move out, and `estimate_with_move` forecasts or refuses it.
