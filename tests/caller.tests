@@ -1,5 +1,5 @@
 // Uses the library as another program would, and so sees only what care_funding.stet shows.
-import care_funding { Family, Rules }
+import care_funding { Cause, Estimate, Family, Mistake, NoAcquiredDate, Problem, Rules, Setting }
 import json
 import time { YearMonth }
 
@@ -21,4 +21,51 @@ test "another program can get an estimate, and tell why one is refused" {
     year: 2026,
     month: 12,
   }) fails care_funding.Problem.ends_before_it_starts
+}
+
+// A program that names every case or failure stops compiling when one is added, so these do.
+fn explain(rules: Rules, family: Family, through: YearMonth) -> Text {
+  found = care_funding.estimate(rules, family, through) catch e {
+    return match e {
+      Mistake(:second_home(_) | :own_co_owner(_) | :repeated_co_owner(_, _)) => "assets"
+      Mistake(:in_the_future(_, _)) | NoAcquiredDate(_) => "dates"
+      Problem(:ends_before_it_starts | :amounts_too_large) => "limits"
+    }
+  }
+
+  outlook = found.home_care
+  "{direction(outlook.changes[0].causes[0])} {place(outlook.setting)}"
+}
+
+table direction(cause: Cause) -> Str {
+  :exemption_ended(_, _) or :income_saved                      => "up"
+  :exemption_began(_) or :gift_left_review(_) or :assets_spent => "down"
+}
+
+table place(setting: Setting) -> Str {
+  :home_care        => "at home"
+  :residential_care => "away"
+}
+
+test "a program that names every case and builds its own answers still works" {
+  rules = json.decode_strict<Rules>(example_rules)
+  family = json.decode_strict<Family>(example_family)
+  through = YearMonth { year: 2028, month: 12 }
+  expect explain(rules, family, through) == "down at home"
+
+  found = care_funding.estimate(rules, family, through)
+  home = found.home_care
+  expect found == Estimate {
+    stakes: found.stakes,
+    gifts: found.gifts,
+    home_care: care_funding.Outlook {
+      setting: :home_care,
+      standings: home.standings,
+      months: home.months,
+      closing: home.closing,
+      changes: home.changes,
+    },
+    residential_care: found.residential_care,
+    undocumented: found.undocumented,
+  }
 }
