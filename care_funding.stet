@@ -16,9 +16,18 @@ import ./src/shares
 import ./src/standing
 import ./src/wealth
 
-// Forecasts from the family's first month through `last_month`.
+// Forecasts each setting from the family's first month through `last_month`. It leaves out any
+// planned move, so that its callers have no BadMove to handle.
 pub fn estimate(rules: Rules, family: Family, last_month: YearMonth) -> Estimate
     fails Mistake | NoAcquiredDate | Problem {
+  estimate_with_move(rules, Family { ..family, planned_move: none }, last_month) catch BadMove(_) {
+    panic("there's no move to refuse")
+  }
+}
+
+// Does the same, and also takes the family's planned move into account, if it has one.
+pub fn estimate_with_move(rules: Rules, family: Family, last_month: YearMonth) -> Estimate
+    fails Mistake | BadMove | NoAcquiredDate | Problem {
   estimates.of(rules, family, last_month)
 }
 
@@ -74,5 +83,6 @@ pub type Fact = documents.Fact
 
 // The reasons for giving none.
 pub type Mistake = families.Mistake
+pub type BadMove = families.BadMove
 pub type NoAcquiredDate = exemptions.NoAcquiredDate
 pub type Problem = estimates.Problem

@@ -81,6 +81,7 @@ pub fn of(rules: Rules, family: Family, last_month: YearMonth) -> Estimate {
   }
 
   family.check()
+  family.check_move()
   if last_month < family.first_month { fail Problem.ends_before_it_starts }
   if not sums_fit(family, last_month) { fail Problem.amounts_too_large }
 

@@ -80,6 +80,7 @@ pub data Family {
   household: List<Resident>,
   home_care: Care,
   residential_care: Care,
+  planned_move: Date? = none,  // his first day in residential care
 }
 
 pub Family is Json
@@ -98,6 +99,24 @@ Mistake is Shown {
       :own_co_owner(asset) => "he's listed as a co-owner of {asset}, but his share is his_parts"
       :repeated_co_owner(asset, name) => "{name} is listed twice as a co-owner of {asset}"
       :in_the_future(what, date) => "{what} is dated {date}, which is after first_month"
+    }
+  }
+}
+
+// These aren't Mistakes, since a new case there would break a caller that names them all.
+pub type BadMove =
+  | too_early(date: Date)
+  | before_home_care(date: Date, started: Date)
+  | already_moved(date: Date, started: Date)
+
+BadMove is Shown {
+  fn text(self) -> Text {
+    match self {
+      :too_early(date) => "planned_move is {date}, which isn't after the first day of first_month"
+      :before_home_care(date, started) =>
+        "planned_move is {date}, which is before home care started on {started}"
+      :already_moved(date, started) =>
+        "planned_move is {date}, but residential care already started on {started}"
     }
   }
 }
@@ -166,6 +185,25 @@ pub fn Family.check(self) fails Mistake {
   for setting in Setting.all {
     @check_past("the start of {setting.title}", @care_start(setting))
   }
+}
+
+pub spec fn Family.has_bad_move(self) -> Bool {
+  date = @planned_move else return false
+  date <= @first_month.first_day()
+    or (@home_care.started is some(started) and date < started)
+    or @residential_care.started is not none
+}
+
+pub fn Family.check_move(self) fails BadMove {
+  claim fails == @has_bad_move()
+
+  date = @planned_move else return
+  if date <= @first_month.first_day() { fail BadMove.too_early(date) }
+  if @home_care.started is some(started) and date < started {
+    fail BadMove.before_home_care(date, started)
+  }
+
+  if @residential_care.started is some(started) { fail BadMove.already_moved(date, started) }
 }
 
 fn Family.is_parent(self, name: Str) -> Bool { unicode.name_key(name) == unicode.name_key(@parent) }

@@ -132,6 +132,31 @@ test "a co-owner who's listed twice is refused, and doesn't shrink his share" wi
   })
 }
 
+// Runs the command with a planned move, and with home care that started on that day.
+fn with_move(date: Str, started: Str = "2026-09-07") -> CommandResult {
+  family = example_family.replace("2026-09-07", started)
+  write_file("edited", family.replace(`"parent"`, `"planned_move": "` + date + `", "parent"`))
+  run_command("rules edited")
+}
+
+test "a move is refused unless it's from home care, after the first day" with scenarios {
+  with_examples(() => {
+    for date in ["2027-01-01", "2026-12-31"] {
+      expect with_move(date)
+        == refusal("planned_move is {date}, which isn't after the first day of first_month")
+    }
+
+    expect with_move("2027-01-10", started: "2027-01-20")
+      == refusal("planned_move is 2027-01-10, which is before home care started on 2027-01-20")
+    expect with_family("130 }", `130, "started": "2026-11-02" }, "planned_move": "2028-04-10"`)
+      == refusal("planned_move is 2028-04-10, but residential care already started on 2026-11-02")
+
+    expect with_move("2027-01-02").exit_code == 0
+    expect with_move("2027-01-20", started: "2027-01-20").exit_code == 0
+    expect with_move("9999-12-31").exit_code == 0
+  })
+}
+
 test "mistakes in the rules are refused" with scenarios {
   with_examples(() => {
     expect with_rules("min_age", "minimum_age") == refusal(

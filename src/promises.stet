@@ -30,6 +30,7 @@ spec fn monthly_cents(care: Care) -> Int {
 // These are the only reasons for giving no estimate.
 pub spec fn is_refused(rules: Rules, family: Family, last_month: YearMonth) -> Bool {
   family.has_mistake()
+    or family.has_bad_move()
     or last_month < family.first_month
     or is_too_large(family, last_month)
     or family.assets.any(asset => is_undated(rules.home_care.exemptions, asset))

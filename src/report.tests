@@ -1,6 +1,6 @@
 import ./estimate
 import ./family { Gift }
-import ./samples { month, plain_family, plain_rules }
+import ./samples { day, month, plain_family, plain_rules }
 
 test "every gift is printed, whatever the rules make of it" (rules: Rules, drawn: List<Gift>) {
   var family = Family { ..plain_family(), first_month: month("9999-12") }
@@ -29,9 +29,10 @@ test "the report says so when nothing needs documents" {
 }
 
 // It starts late in the calendar, so that few of the drawn dates are refused as being in the
-// future.
+// future. A drawn move would nearly always be too early, so it tries others too.
 test "any entries are refused or reported, and never panic" (rules: Rules, drawn: Family) {
   var family = Family { ..drawn, first_month: month("9998-01") }
+  family.planned_move = each(drawn.planned_move, none, day("9998-07-10"), day("9999-12-31"))
   for edit asset in family.assets {
     asset.acquired = asset.acquired else family.first_month.first_day()
   }

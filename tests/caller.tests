@@ -1,7 +1,7 @@
 // Uses the library as another program would, and so sees only what care_funding.stet shows.
 import care_funding { Cause, Estimate, Family, Mistake, NoAcquiredDate, Problem, Rules, Setting }
 import json
-import time { YearMonth }
+import time { Date, YearMonth }
 
 const example_rules: Str = embed "../examples/rules.json"
 const example_family: Str = embed "../examples/family.json"
@@ -68,4 +68,16 @@ test "a program that names every case and builds its own answers still works" {
     residential_care: found.residential_care,
     undocumented: found.undocumented,
   }
+}
+
+test "only estimate_with_move refuses a move" {
+  rules = json.decode_strict<Rules>(example_rules)
+  family = json.decode_strict<Family>(example_family)
+  moving = Family { ..family, planned_move: Date.parse("2026-12-31") }
+  through = YearMonth { year: 2028, month: 12 }
+  expect care_funding.estimate(rules, moving, through)
+    == care_funding.estimate(rules, family, through)
+  expect care_funding.estimate_with_move(
+    rules, moving, through,
+  ) fails care_funding.BadMove.too_early(_)
 }
