@@ -1,24 +1,31 @@
 // The library's entry point: `estimate.of(rules, family, last_month)`.
-import time { YearMonth }
+import time { Date, YearMonth }
 import ./changes { Change }
 import ./document_promises { is_needed }
 import ./documents { Fact }
-import ./exemptions { circumstances, is_undated }
+import ./exemptions { circumstances, circumstances_after_move, is_undated }
 import ./family { Family, Setting }
-import ./forecast { Month, Scenario }
+import ./forecast { Course, Month, Move, Scenario }
 import ./gifts { ReviewedGift }
 import ./promises { Terms, is_in_spending_order, is_refused, is_too_large }
 import ./rules { Rules, Stake }
-import ./standing { Standing, classify }
+import ./standing { Standing, classify, hand_over }
 import ./wealth { Holding, Wealth }
 
-// How things would go in one setting. Its standings and holdings are in the order of the stakes.
+// How things would go in one setting, or with a move. Its standings and holdings are in the order
+// of the stakes.
 pub data Outlook {
-  setting: Setting,
+  setting: Setting,           // the one that he starts in
+  move: Date? = none,         // the day on which he moves to residential care
   standings: List<Standing>,  // on the first day of the first month
   months: List<Month>,        // never empty
   closing: Wealth,            // what he has and owes after the last month's costs
   changes: List<Change>,
+}
+
+// Returns the setting whose rules and costs the month has.
+pub fn Outlook.setting_in(self, month: YearMonth) -> Setting {
+  if @move is some(date) and date <= month.first_day() { :residential_care } else { @setting }
 }
 
 pub data Estimate {
@@ -26,6 +33,7 @@ pub data Estimate {
   gifts: List<ReviewedGift>,
   home_care: Outlook,
   residential_care: Outlook,
+  with_move: Outlook? = none,  // if the family plans one
   undocumented: List<Fact>,
 }
 
@@ -80,6 +88,13 @@ pub fn of(rules: Rules, family: Family, last_month: YearMonth) -> Estimate {
     )
   }
 
+  claim if succeeds { (result.with_move is none) == (family.planned_move is none) }
+  claim if succeeds and result.with_move is some(moving) {
+    Terms { rules, family, setting: :home_care, move: family.planned_move }.are_met(
+      moving, result.stakes, last_month,
+    )
+  }
+
   family.check()
   family.check_move()
   if last_month < family.first_month { fail Problem.ends_before_it_starts }
@@ -89,11 +104,13 @@ pub fn of(rules: Rules, family: Family, last_month: YearMonth) -> Estimate {
   stakes = assets.map(asset => rules.stake(asset))
   prove stakes.map(stake => stake.asset) == assets
 
-  home_care = outlook(rules, family, stakes, :home_care, last_month)
-  residential_care = outlook(rules, family, stakes, :residential_care, last_month)
+  home_care = outlook(rules, family, stakes, :home_care, none, last_month)
+  residential_care = outlook(rules, family, stakes, :residential_care, none, last_month)
+  with_move =
+    family.planned_move.map(date => outlook(rules, family, stakes, :home_care, date, last_month))
   gifts = rules.gifts.review(family.gifts, family.first_month)
   undocumented = documents.needed(rules, family, assets)
-  Estimate { stakes, gifts, home_care, residential_care, undocumented }
+  Estimate { stakes, gifts, home_care, residential_care, with_move, undocumented }
 }
 
 fn outlook(
@@ -101,33 +118,50 @@ fn outlook(
   family: Family,
   stakes: [Stake],
   setting: Setting,
+  move: Date?,
   last_month: YearMonth,
 ) -> Outlook {
   proved require family.first_month <= last_month
-  claim fails == stakes.any(stake => is_undated(rules.of_setting(setting).exemptions, stake.asset))
-  claim if succeeds {
-    Terms { rules, family, setting }.are_met(result, stakes, last_month)
-  }
-
-  local = rules.of_setting(setting)
-  facts = circumstances(family, setting)
-  holdings = stakes.map(stake => Holding {
-    balance: stake.shares.his,
-    grounds: exemptions.grounds(local.exemptions, stake.asset, facts),
+  claim fails == stakes.any(stake => {
+    is_undated(rules.of_setting(setting).exemptions, stake.asset)
+      or (move is not none and is_undated(rules.residential_care.exemptions, stake.asset))
   })
 
-  scenario = Scenario {
-    means_test: local.means_test,
+  claim if succeeds {
+    Terms { rules, family, setting, move }.are_met(result, stakes, last_month)
+  }
+
+  facts = circumstances(family, setting)
+  var holdings = stakes.map(stake => Holding {
+    balance: stake.shares.his,
+    grounds: exemptions.grounds(rules.of_setting(setting).exemptions, stake.asset, facts),
+  })
+
+  var course = Course { start: scenario(rules, family, setting) }
+  if move is some(date) {
+    course.move = Move { date, to: scenario(rules, family, :residential_care) }
+    later_facts = circumstances_after_move(family, date)
+    for at, stake in stakes {
+      later = exemptions.grounds(rules.residential_care.exemptions, stake.asset, later_facts)
+      holdings[at].grounds = hand_over(holdings[at].grounds, later, date)
+    }
+  }
+
+  standings = holdings.map(each => classify(each.grounds, family.first_month.first_day()))
+  var wealth = Wealth { holdings }
+  months = course.run(edit wealth, family.first_month, last_month)
+  found = changes.find(course.start, months)
+  Outlook { setting, move, standings, changes: found, months, closing: wealth }
+}
+
+fn scenario(rules: Rules, family: Family, setting: Setting) -> Scenario {
+  Scenario {
+    means_test: rules.of_setting(setting).means_test,
     gift_rules: rules.gifts,
     gifts: family.gifts,
     income: family.income,
     care: family.care(setting),
   }
-
-  standings = holdings.map(each => classify(each.grounds, family.first_month.first_day()))
-  var wealth = Wealth { holdings }
-  months = scenario.run(edit wealth, family.first_month, last_month)
-  Outlook { setting, standings, changes: changes.find(scenario, months), months, closing: wealth }
 }
 
 // No sum in a forecast can be more than all that he has and earns, plus a month's costs, except his

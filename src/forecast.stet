@@ -1,5 +1,5 @@
-// Runs the means test for one setting on the first day of each month, and pays that month's costs.
-import time { YearMonth }
+// Runs the means test on the first day of each month, and pays that month's costs.
+import time { Date, YearMonth }
 import ./bands { Funding, MeansTest, income_cents }
 import ./family { Care, Gift, Income }
 import ./gifts { GiftRules, counts }
@@ -7,13 +7,23 @@ import ./money { Amount }
 import ./standing { is_exempt }
 import ./wealth { Wealth, has_same_grounds, spares_exempt, spends_in_order }
 
-// All that stays the same from month to month.
+// All that stays the same from month to month in one setting.
 pub data Scenario {
   means_test: MeansTest,
   gift_rules: GiftRules,
   gifts: List<Gift>,
   income: List<Income>,
   care: Care,
+}
+
+pub data Move { date: Date, to: Scenario }
+
+// The scenario that he starts in, and any that he moves to.
+pub data Course { start: Scenario, move: Move? = none }
+
+// A month belongs, whole, to the scenario that he's in on its first day.
+pub fn Course.in_month(self, month: YearMonth) -> read Scenario {
+  if @move is some(move) and move.date <= month.first_day() { move.to } else { @start }
 }
 
 pub data Month {
@@ -54,10 +64,17 @@ pub spec fn Scenario.leaves(self, row: Month, next: Wealth) -> Bool {
     and row.owed == next.debt
 }
 
+spec fn Course.leaves(self, row: Month, next: Wealth) -> Bool {
+  @in_month(row.month).leaves(row, next)
+}
+
 // Leaves `wealth` as it is after the last month. The result is empty if `last` is before `first`.
-pub fn Scenario.run(self, edit wealth: Wealth, first: YearMonth, last: YearMonth) -> List<Month> {
+pub fn Course.run(self, edit wealth: Wealth, first: YearMonth, last: YearMonth) -> List<Month> {
   claim result.size == max(first.months_until(last) + 1, 0)
-  claim every at, row in result { first.months_until(row.month) == at and @is_assessed(row) }
+  claim every at, row in result {
+    first.months_until(row.month) == at and @in_month(row.month).is_assessed(row)
+  }
+
   claim if result.size > 0 {
     result[0].wealth == old wealth and @leaves(result[result.size - 1], wealth)
   }
@@ -70,7 +87,7 @@ pub fn Scenario.run(self, edit wealth: Wealth, first: YearMonth, last: YearMonth
   // Whatever went before, he isn't promised help while an asset over the limit has no exemption.
   claim every row in result {
     every holding in row.wealth.holdings {
-      if holding.balance > @means_test.upper_limit
+      if holding.balance > @in_month(row.month).means_test.upper_limit
           and not is_exempt(holding.grounds, row.month.first_day()) {
         row.funding.help == 0
       }
@@ -86,7 +103,7 @@ pub fn Scenario.run(self, edit wealth: Wealth, first: YearMonth, last: YearMonth
     }
 
     month = first.plus_months(at) else panic("no month is later than the last")
-    rows.push(@live_through(month, edit wealth))
+    rows.push(@in_month(month).live_through(month, edit wealth))
   }
 
   rows

@@ -15,7 +15,7 @@ fn savings(balance: Amount) -> Holding { Holding { balance, grounds: [] } }
 
 fn half_year(scenario: Scenario, holdings: [Holding]) -> List<Month> {
   var wealth = Wealth { holdings }
-  scenario.run(edit wealth, month("2027-01"), month("2027-06"))
+  Course { start: scenario }.run(edit wealth, month("2027-01"), month("2027-06"))
 }
 
 fn capital(rows: [Month]) -> List<Amount> { rows.map(row => row.counted_capital()) }
@@ -52,5 +52,5 @@ test "income that the test ignores still adds to his savings" {
 
 test "a forecast can reach the end of the calendar" {
   var wealth = Wealth { holdings: [] }
-  expect plain.run(edit wealth, month("9999-11"), month("9999-12")).size == 2
+  expect Course { start: plain }.run(edit wealth, month("9999-11"), month("9999-12")).size == 2
 }

@@ -6,7 +6,7 @@ import ./changes { lists_changes }
 import ./estimate { Outlook }
 import ./exemptions { Circumstances, applies, is_undated }
 import ./family { Asset, Care, Family, Setting }
-import ./forecast { Scenario }
+import ./forecast { Month, Scenario }
 import ./rules { Rules, SettingRules, Stake }
 import ./standing { Standing, is_exempt }
 import ./wealth { Wealth }
@@ -52,32 +52,39 @@ pub spec fn is_in_spending_order(assets: [Asset]) -> Bool {
   }
 }
 
-// All that one setting's outlook is judged by.
-pub spec data Terms { rules: Rules, family: Family, setting: Setting }
+// All that one outlook is judged by. He starts in `setting`, and is in residential care from any
+// `move` on.
+pub spec data Terms { rules: Rules, family: Family, setting: Setting, move: Date? = none }
 
-spec fn Terms.local(self) -> SettingRules {
-  if @setting is :home_care { @rules.home_care } else { @rules.residential_care }
+spec fn Terms.has_moved(self, day: Date) -> Bool { @move is some(date) and date <= day }
+
+spec fn Terms.is_at_home(self, day: Date) -> Bool { @setting is :home_care and not @has_moved(day) }
+
+spec fn Terms.local(self, day: Date) -> SettingRules {
+  if @is_at_home(day) { @rules.home_care } else { @rules.residential_care }
 }
 
-spec fn Terms.care(self) -> Care {
-  if @setting is :home_care { @family.home_care } else { @family.residential_care }
+spec fn Terms.care(self, day: Date) -> Care {
+  if @is_at_home(day) { @family.home_care } else { @family.residential_care }
 }
 
-spec fn Terms.scenario(self) -> Scenario {
+// What the month is judged by, which is the setting of its first day.
+spec fn Terms.scenario(self, row: Month) -> Scenario {
   Scenario {
-    means_test: @local().means_test,
+    means_test: @local(row.month.first_day()).means_test,
     gift_rules: @rules.gifts,
     gifts: @family.gifts,
     income: @family.income,
-    care: @care(),
+    care: @care(row.month.first_day()),
   }
 }
 
-// Says that some rule of this setting exempts the asset on that day.
+// Says that the asset is exempt on that day, by some rule of the setting that he's then in.
 spec fn Terms.exempts(self, asset: Asset, day: Date) -> Bool {
-  care_start = @care().started else @family.first_month.first_day()
+  started = if @has_moved(day) { @move } else { @care(day).started }
+  care_start = started else @family.first_month.first_day()
   facts = Circumstances { household: @family.household, care_start }
-  @local().exemptions.any(rule => applies(rule, asset, facts, day))
+  @local(day).exemptions.any(rule => applies(rule, asset, facts, day))
 }
 
 // Says that there's a holding for each stake, which is exempt on just the days that the rules give.
@@ -123,18 +130,19 @@ spec fn starts_from(outlook: Outlook, stakes: [Stake]) -> Bool {
     and every at, holding in first.wealth.holdings { holding.balance == stakes[at].shares.his }
 }
 
-// Says that every month is judged by this setting's exemptions, means test and fees.
+// Says that every month is judged by its own setting's exemptions, means test and fees.
 spec fn Terms.judges_each_month(self, outlook: Outlook, stakes: [Stake]) -> Bool {
   every row in outlook.months {
-    @governs(row.wealth, stakes) and @scenario().is_assessed(row)
+    @governs(row.wealth, stakes) and @scenario(row).is_assessed(row)
   }
 }
 
-// Says that each month, including the last, leaves what it should for the next.
+// Says that each month, including the last, leaves what it should for the next. So a move
+// between two months neither gives nor takes a cent.
 spec fn Terms.accounts_for_each_month(self, outlook: Outlook) -> Bool {
   last = outlook.months.last() else return false
-  @scenario().leaves(last, outlook.closing) and every at in 1..outlook.months.size {
-    @scenario().leaves(outlook.months[at - 1], outlook.months[at].wealth)
+  @scenario(last).leaves(last, outlook.closing) and every at in 1..outlook.months.size {
+    @scenario(outlook.months[at - 1]).leaves(outlook.months[at - 1], outlook.months[at].wealth)
   }
 }
 
@@ -143,7 +151,7 @@ spec fn Terms.accounts_for_each_month(self, outlook: Outlook) -> Bool {
 spec fn Terms.promises_no_false_help(self, outlook: Outlook, stakes: [Stake]) -> Bool {
   every row in outlook.months {
     row.wealth.holdings.size == stakes.size and every at, holding in row.wealth.holdings {
-      if holding.balance > @local().means_test.upper_limit
+      if holding.balance > @local(row.month.first_day()).means_test.upper_limit
           and not @exempts(stakes[at].asset, row.month.first_day()) {
         row.funding.help == 0 and row.funding.band is :self_funded
       }
@@ -151,8 +159,14 @@ spec fn Terms.promises_no_false_help(self, outlook: Outlook, stakes: [Stake]) ->
   }
 }
 
+spec fn Terms.names_each_setting(self, outlook: Outlook) -> Bool {
+  outlook.setting == @setting and outlook.move == @move and every row in outlook.months {
+    (outlook.setting_in(row.month) is :home_care) == @is_at_home(row.month.first_day())
+  }
+}
+
 pub spec fn Terms.are_met(self, outlook: Outlook, stakes: [Stake], last_month: YearMonth) -> Bool {
-  outlook.setting == @setting
+  @names_each_setting(outlook)
     and @classifies_each_asset(outlook, stakes)
     and @runs_through(outlook, last_month)
     and starts_from(outlook, stakes)

@@ -29,6 +29,18 @@ pub fn is_before(day: Date, end: Date?) -> Bool {
 
 pub fn is_exempt(grounds: [Ground], day: Date) -> Bool { grounds.any(ground => ground.covers(day)) }
 
+// Returns the grounds that hold when one setting's rules give way to another's on `date`. Some may
+// be left covering no day.
+pub fn hand_over(before: [Ground], after: [Ground], date: Date) -> List<Ground> {
+  claim every day: Date {
+    is_exempt(result, day)
+      == if day < date { is_exempt(before, day) } else { is_exempt(after, day) }
+  }
+
+  before.map(ground => Ground { ..ground, until: min(ground.until else date, date) })
+    + after.map(ground => Ground { ..ground, from: max(ground.from else date, date) })
+}
+
 // Where one ground takes over from another with no gap, the exemption runs on.
 pub fn classify(grounds: [Ground], today: Date) -> Standing {
   claim (result is :counted) == not is_exempt(grounds, today)

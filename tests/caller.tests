@@ -81,3 +81,16 @@ test "only estimate_with_move refuses a move" {
     rules, moving, through,
   ) fails care_funding.BadMove.too_early(_)
 }
+
+test "another program can get the forecast with a move, and each month's setting" {
+  rules = json.decode_strict<Rules>(example_rules)
+  family = Family {
+    ..json.decode_strict<Family>(example_family),
+    planned_move: Date.parse("2027-02-10"),
+  }
+
+  found = care_funding.estimate_with_move(rules, family, YearMonth { year: 2027, month: 3 })
+  outlook = found.with_move else panic("the family plans a move")
+  expect outlook.months.map(row => outlook.setting_in(row.month))
+    == [:home_care, :home_care, :residential_care]
+}
