@@ -78,6 +78,7 @@ pub type Funding = bands.Funding
 pub type Band = bands.Band
 pub type Refusal = bands.Refusal
 pub type Change = changes.Change
+pub type Arrival = changes.Arrival
 pub type Cause = changes.Cause
 pub type Fact = documents.Fact
 

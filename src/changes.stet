@@ -1,7 +1,7 @@
 // Finds the months in which the band changes, and says why it does.
 import time { Date }
 import ./bands { Band }
-import ./forecast { Month, Scenario }
+import ./forecast { Course, Month, Scenario }
 import ./standing { classify }
 
 // An asset is named by its position among the holdings, and a gift by its position among the gifts.
@@ -19,6 +19,13 @@ pub data Change {
   causes: List<Cause>,
 }
 
+// His first month in residential care after a move, whether or not the band changes in it. If it
+// does, that Change has the same causes, and there may be none but the move itself.
+pub data Arrival {
+  at: Size,             // its position in the forecast
+  causes: List<Cause>,  // the assets that start to count, those that stop, and gifts that drop out
+}
+
 // Says that the changes are exactly the months whose band differs from the one before, each once
 // and in order.
 pub spec fn lists_changes(changes: [Change], months: [Month]) -> Bool {
@@ -34,20 +41,22 @@ pub spec fn lists_changes(changes: [Change], months: [Month]) -> Bool {
     and every next in 1..changes.size { changes[next - 1].at < changes[next].at }
 }
 
-pub fn find(scenario: Scenario, months: [Month]) -> List<Change> {
+pub fn find(course: Course, months: [Month]) -> List<Change> {
   claim lists_changes(result, months)
 
+  arrival = find_arrival(course, months)
   var found = List<Change>()
   for at in 1..months.size {
     before = months[at - 1]
     after = months[at]
     if before.funding.band == after.funding.band { continue }
 
-    has_risen = after.counted_capital() > before.counted_capital()
-    causes = if has_risen {
+    causes = if arrival is some(moved) and moved.at == at {
+      moved.causes
+    } else if after.counted_capital() > before.counted_capital() {
       why_it_rose(before, after)
     } else {
-      why_it_fell(scenario, before, after)
+      why_it_fell(course.in_month(after.month), before, after)
     }
 
     found.push(Change { at, from: before.funding.band, to: after.funding.band, causes })
@@ -56,7 +65,31 @@ pub fn find(scenario: Scenario, months: [Month]) -> List<Change> {
   found
 }
 
+// Returns none if he doesn't move, or the forecast ends first.
+pub fn find_arrival(course: Course, months: [Month]) -> Arrival? {
+  move = try course.move
+  at = try months.find_where(row => move.date <= row.month.first_day())
+  before = months.get(at - 1) else panic("a move comes after the first month's first day")
+  after = months[at]
+  causes = ended(before, after) + begun(before, after) + dropped_gifts(move.to, before, after)
+  Arrival { at, causes }
+}
+
 fn why_it_rose(before: Month, after: Month) -> List<Cause> {
+  var causes = ended(before, after)
+  if after.wealth.saved_income > before.wealth.saved_income { causes.push(:income_saved) }
+  causes
+}
+
+fn why_it_fell(scenario: Scenario, before: Month, after: Month) -> List<Cause> {
+  var causes = begun(before, after) + dropped_gifts(scenario, before, after)
+  previous_test = before.month.first_day()
+  if after.wealth.counted(previous_test) < before.counted_assets { causes.push(:assets_spent) }
+  causes
+}
+
+// Names the assets with something left that start to count.
+fn ended(before: Month, after: Month) -> List<Cause> {
   var causes = List<Cause>()
   for at, holding in after.wealth.holdings {
     if holding.counted(after.month.first_day()) > holding.counted(before.month.first_day()) {
@@ -66,11 +99,11 @@ fn why_it_rose(before: Month, after: Month) -> List<Cause> {
     }
   }
 
-  if after.wealth.saved_income > before.wealth.saved_income { causes.push(:income_saved) }
   causes
 }
 
-fn why_it_fell(scenario: Scenario, before: Month, after: Month) -> List<Cause> {
+// Names the assets with something left that stop counting.
+fn begun(before: Month, after: Month) -> List<Cause> {
   var causes = List<Cause>()
   for at, holding in after.wealth.holdings {
     if holding.counted(after.month.first_day()) < holding.counted(before.month.first_day()) {
@@ -78,6 +111,11 @@ fn why_it_fell(scenario: Scenario, before: Month, after: Month) -> List<Cause> {
     }
   }
 
+  causes
+}
+
+fn dropped_gifts(scenario: Scenario, before: Month, after: Month) -> List<Cause> {
+  var causes = List<Cause>()
   for at, gift in scenario.gifts {
     did_count = scenario.gift_rules.treatment(gift, before.month) is :counted
     if did_count and scenario.gift_rules.treatment(gift, after.month) is not :counted {
@@ -85,7 +123,5 @@ fn why_it_fell(scenario: Scenario, before: Month, after: Month) -> List<Cause> {
     }
   }
 
-  previous_test = before.month.first_day()
-  if after.wealth.counted(previous_test) < before.counted_assets { causes.push(:assets_spent) }
   causes
 }

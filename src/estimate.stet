@@ -1,6 +1,6 @@
 // The library's entry point: `estimate.of(rules, family, last_month)`.
 import time { Date, YearMonth }
-import ./changes { Change }
+import ./changes { Arrival, Change }
 import ./document_promises { is_needed }
 import ./documents { Fact }
 import ./exemptions { circumstances, circumstances_after_move, is_undated }
@@ -21,6 +21,7 @@ pub data Outlook {
   months: List<Month>,        // never empty
   closing: Wealth,            // what he has and owes after the last month's costs
   changes: List<Change>,
+  arrival: Arrival? = none,  // if he moves, and the forecast reaches his first month there
 }
 
 // Returns the setting whose rules and costs the month has.
@@ -150,8 +151,16 @@ fn outlook(
   standings = holdings.map(each => classify(each.grounds, family.first_month.first_day()))
   var wealth = Wealth { holdings }
   months = course.run(edit wealth, family.first_month, last_month)
-  found = changes.find(course.start, months)
-  Outlook { setting, move, standings, changes: found, months, closing: wealth }
+  arrival = changes.find_arrival(course, months)
+  Outlook {
+    setting,
+    move,
+    standings,
+    changes: changes.find(course, months),
+    arrival,
+    months,
+    closing: wealth,
+  }
 }
 
 fn scenario(rules: Rules, family: Family, setting: Setting) -> Scenario {

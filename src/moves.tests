@@ -1,6 +1,8 @@
 // Whole forecasts for a parent who moves from home care to residential care.
 import json
+import ./changes { Arrival }
 import ./estimate { Estimate, Outlook }
+import ./exemptions { Exemption }
 import ./family { Asset, Care, Family, Gift, Income }
 import ./forecast { Month }
 import ./rules { Rules }
@@ -93,4 +95,30 @@ test "a move in the calendar's last month is never charged" {
   outlook = with_move(family, through: "9999-12")
   expect outlook.months.map(row => outlook.setting_in(row.month)) == [:home_care, :home_care]
   expect outlook.standings[1] == :exempt
+}
+
+test "his arrival is found even if the band stays, once the forecast reaches it" {
+  family = moving_on("2028-04-10")
+  expect with_move(family, through: "2028-05").arrival == Arrival { at: 16, causes: [] }
+  expect with_move(family, through: "2028-04").arrival is none
+  expect with_move(moving_on("2027-01-02")).arrival?.at == 1
+}
+
+// At the move, the house and an empty policy start to count, the car stops, and a gift drops out.
+fn all_at_once() -> (Family, Rules) {
+  var rules = county(), family = moving_on("2028-04-10")
+  rules.home_care.exemptions.push(Exemption { name: "Policy", kind: :life_insurance })
+  rules.residential_care.exemptions = [Exemption { name: "Car", kind: :vehicle }]
+  family.assets += [asset(:vehicle, 500), asset(:life_insurance, 0)]
+  family.gifts = [gift("2023-04-30", 100), gift("2023-04-30", 300)]
+  (family, rules)
+}
+
+test "the causes at the move are what starts to count, what stops and gifts, but not spending" {
+  (family, rules) = all_at_once()
+  outlook = with_move(family, rules)
+  arrival = outlook.arrival else panic("the forecast reaches the move")
+  expect arrival.causes
+    == [:exemption_ended(3, day("2028-04-10")), :exemption_began(1), :gift_left_review(1)]
+  expect outlook.changes.first_where(change => change.at == arrival.at)?.causes == arrival.causes
 }

@@ -165,6 +165,14 @@ spec fn Terms.names_each_setting(self, outlook: Outlook) -> Bool {
   }
 }
 
+// Says that the arrival is his first month after the move, and is missing only if there's none.
+spec fn Terms.finds_arrival(self, outlook: Outlook) -> Bool {
+  (if outlook.arrival is some(arrival) { arrival.at < outlook.months.size })
+    and every at, row in outlook.months {
+      @has_moved(row.month.first_day()) == (outlook.arrival is some(arrival) and arrival.at <= at)
+    }
+}
+
 pub spec fn Terms.are_met(self, outlook: Outlook, stakes: [Stake], last_month: YearMonth) -> Bool {
   @names_each_setting(outlook)
     and @classifies_each_asset(outlook, stakes)
@@ -174,4 +182,5 @@ pub spec fn Terms.are_met(self, outlook: Outlook, stakes: [Stake], last_month: Y
     and @accounts_for_each_month(outlook)
     and @promises_no_false_help(outlook, stakes)
     and lists_changes(outlook.changes, outlook.months)
+    and @finds_arrival(outlook)
 }
