@@ -1,4 +1,4 @@
-// The parts of the report that describe one setting's forecast.
+// The parts of the report that describe one forecast.
 import time { YearMonth }
 import unicode { Align }
 import ./bands { Refusal }
@@ -17,9 +17,8 @@ const turns_in_summary = 4
 pub fn summary(outlook: Outlook) -> Text {
   first = outlook.months[0]
   last = outlook.months[outlook.months.size - 1]
-  var sentences: List<Text> = [
-    "In {outlook.setting.title}: {first.funding.band.title} in {first.month}.",
-  ]
+  title = outlook.move.map(date => "With the move on {date}") else "In {outlook.setting.title}"
+  var sentences: List<Text> = ["{title}: {first.funding.band.title} in {first.month}."]
 
   turns = outlook.changes.filter(change => change.from is :self_funded or change.to is :self_funded)
   for turn in turns.first_items(turns_in_summary) {
@@ -68,10 +67,11 @@ table refusal_text(refusal: Refusal) -> Str {
   :contribution_covers_fees => "his own contribution covers the fees"
 }
 
-// Lists the first month and each change of band, or of the reason that he gets no help, and then
-// warns of trouble in paying.
+// Lists the first month and each change of setting, of band, or of the reason that he gets no help,
+// and then warns of trouble in paying.
 pub fn details(family: Family, stakes: [Stake], outlook: Outlook) -> Text {
-  causes = Map.of(outlook.changes, change => (change.at, change.causes))
+  var causes = Map.of(outlook.changes, change => (change.at, change.causes))
+  if outlook.arrival is some(arrival) { causes[arrival.at] = arrival.causes }
   var rows = List<List<Text>>()
   for at, row in outlook.months {
     refusal = row.funding.refusal
@@ -80,6 +80,10 @@ pub fn details(family: Family, stakes: [Stake], outlook: Outlook) -> Text {
     }
 
     var why = (causes.get(at) else []).map(cause => cause_text(family, stakes, cause))
+    if outlook.move is some(date) and outlook.arrival?.at == at {
+      why.insert(0, "he moves to residential care on {date}")
+    }
+
     if refusal is some(reason) { why.push(refusal_text(reason)) }
     rows.push(figures(row) + [why.join("; ")])
   }

@@ -10,15 +10,19 @@ import ./standing { Ground, Standing }
 
 // `found` has to be the estimate for these rules and this family.
 pub fn text(rules: Rules, family: Family, found: Estimate, is_monthly: Bool = false) -> Text {
-  sections: List<Text> = [
+  var sections: List<Text> = [
     line("Care funding estimate for {family.parent}") + line("Rules: {rules.name}"),
     summary_section(found),
     assets_section(found.stakes),
     gifts_section(rules, family, found.gifts),
     setting_section(family, found.stakes, found.home_care, is_monthly),
     setting_section(family, found.stakes, found.residential_care, is_monthly),
-    documents_section(family, found),
   ]
+  if found.with_move is some(outlook) {
+    sections.push(setting_section(family, found.stakes, outlook, is_monthly))
+  }
+
+  sections.push(documents_section(family, found))
   sections.join("\n")
 }
 
@@ -26,6 +30,7 @@ fn summary_section(found: Estimate) -> Text {
   "SUMMARY\n"
     + forecast_report.summary(found.home_care)
     + forecast_report.summary(found.residential_care)
+    + (found.with_move.map(outlook => forecast_report.summary(outlook)) else "")
     + "Each month is judged on its first day, so a change may really come during the month before.\n"
 }
 
@@ -74,7 +79,8 @@ fn setting_section(family: Family, stakes: [Stake], outlook: Outlook, is_monthly
     forecast_report.details(family, stakes, outlook),
   ]
   if is_monthly { parts.push(forecast_report.every_month(outlook)) }
-  "{outlook.setting.title.upper_ascii()}\n" + parts.join("\n")
+  title = outlook.move.map(date => "with the move on {date}") else outlook.setting.title
+  "{title.upper_ascii()}\n" + parts.join("\n")
 }
 
 fn standings(family: Family, stakes: [Stake], outlook: Outlook) -> Text {
