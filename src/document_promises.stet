@@ -2,7 +2,7 @@
 import time { Date }
 import ./documents { Fact }
 import ./exemptions { Exemption, Occupant, rests_on }
-import ./family { Asset, Care, Family }
+import ./family { Asset, Family }
 import ./gifts { is_in_review }
 import ./rules { Rules, SettingRules }
 
@@ -26,31 +26,51 @@ pub spec fn is_condition(occupant: Occupant, at: Int, fact: Fact) -> Bool {
   }
 }
 
-// Says that the rule exempts the home on an undocumented resident's account, now or later, and asks
-// this about them.
+// Says that the rule exempts the home on an undocumented resident's account, on `since` or later,
+// and asks this about them.
 pub spec fn asks_about_resident(
   rule: Exemption,
   home: Asset,
   family: Family,
-  care: Care,
+  care_start: Date,
+  since: Date,
   fact: Fact,
 ) -> Bool {
   occupant = rule.lived_in_by else return false
-  today = family.first_month.first_day()
   any at, resident in family.household {
     is_condition(occupant, at, fact) and not resident.documented and any day: Date {
-      today <= day and rests_on(rule, home, care.started else today, resident, day)
+      since <= day and rests_on(rule, home, care_start, resident, day)
     }
   }
 }
 
+// Before a move, the days and the rules are some of those of the home care forecast.
 spec fn asks_about_household(rules: Rules, family: Family, home: Asset, fact: Fact) -> Bool {
+  today = family.first_month.first_day()
   rules.home_care.exemptions.any(
-    rule => asks_about_resident(rule, home, family, family.home_care, fact)
+    rule => asks_about_resident(
+      rule,
+      home,
+      family,
+      family.home_care.started else today,
+      today,
+      fact,
+    )
   )
     or rules.residential_care.exemptions.any(
-      rule => asks_about_resident(rule, home, family, family.residential_care, fact)
+      rule => asks_about_resident(
+        rule,
+        home,
+        family,
+        family.residential_care.started else today,
+        today,
+        fact,
+      )
     )
+    or (family.planned_move is some(date)
+      and rules.residential_care.exemptions.any(
+        rule => asks_about_resident(rule, home, family, date, date, fact)
+      ))
 }
 
 // Says that the estimate rests on the fact, and that the family has no papers for it.

@@ -1,6 +1,7 @@
 // Lists the facts that an estimate rests on, and that the family has no papers for yet.
+import time { Date }
 import ./document_promises { asks_about_resident, is_condition, is_needed, needs_gift_record }
-import ./exemptions { Exemption, Occupant, circumstances, is_undated }
+import ./exemptions { Circumstances, Exemption, Occupant, is_undated }
 import ./family { Asset, Care, Family, Setting }
 import ./rules { Rules }
 
@@ -51,8 +52,15 @@ pub fn needed(rules: Rules, family: Family, assets: [Asset]) -> List<Fact> {
   facts.extend(about_gifts(rules, family))
   facts.extend(about_income(family))
   if assets.first_where(asset => asset.kind is :home) is some(home) {
-    facts.extend(about_household(rules, family, home, :home_care))
-    facts.extend(about_household(rules, family, home, :residential_care))
+    today = family.first_month.first_day()
+    (at_home, away) = (rules.home_care.exemptions, rules.residential_care.exemptions)
+    facts.extend(about_household(at_home, family, home, family.care_start(:home_care), today))
+    facts.extend(about_household(away, family, home, family.care_start(:residential_care), today))
+
+    // Until a move, its forecast rests on nothing that home care's doesn't.
+    if family.planned_move is some(date) {
+      facts.extend(about_household(away, family, home, care_start: date, since: date))
+    }
   }
 
   facts.extend(about_care(family.home_care, :home_care))
@@ -97,17 +105,22 @@ fn about_care(care: Care, setting: Setting) -> List<Fact> {
   if care.started is none { [:fees(setting)] } else { [:fees(setting), :care_start(setting)] }
 }
 
-fn about_household(rules: Rules, family: Family, home: Asset, setting: Setting) -> List<Fact> {
-  claim if fails { is_undated(rules.of_setting(setting).exemptions, home) }
+fn about_household(
+  rules: [Exemption],
+  family: Family,
+  home: Asset,
+  care_start: Date,
+  since: Date,
+) -> List<Fact> {
+  claim if fails { is_undated(rules, home) }
   claim if succeeds {
     every fact: Fact {
-      result.has(fact) == rules.of_setting(setting).exemptions
-        .any(rule => asks_about_resident(rule, home, family, family.care(setting), fact))
+      result.has(fact)
+        == rules.any(rule => asks_about_resident(rule, home, family, care_start, since, fact))
     }
   }
 
-  rules.of_setting(setting).exemptions
-    .flat_map(rule => about_residents(rule, home, family, setting))
+  rules.flat_map(rule => about_residents(rule, home, family, care_start, since))
 }
 
 fn about_asset(rules: Rules, asset: Asset, at: Size) -> List<Fact> {
@@ -122,19 +135,26 @@ fn about_asset(rules: Rules, asset: Asset, at: Size) -> List<Fact> {
   facts
 }
 
-// A resident's papers only matter if the rule exempts the home on their account, now or later.
-fn about_residents(rule: Exemption, home: Asset, family: Family, setting: Setting) -> List<Fact> {
+// A resident's papers only matter if the rule exempts the home on their account, on `since` or
+// later.
+fn about_residents(
+  rule: Exemption,
+  home: Asset,
+  family: Family,
+  care_start: Date,
+  since: Date,
+) -> List<Fact> {
   claim if succeeds {
     every fact: Fact {
-      result.has(fact) == asks_about_resident(rule, home, family, family.care(setting), fact)
+      result.has(fact) == asks_about_resident(rule, home, family, care_start, since, fact)
     }
   }
 
   claim if fails { is_undated([rule], home) }
 
   occupant = rule.lived_in_by else return []
-  today = family.first_month.first_day()
-  found = exemptions.grounds([rule], home, circumstances(family, setting))
+  found =
+    exemptions.grounds([rule], home, Circumstances { household: family.household, care_start })
   var facts = List<Fact>()
   for done, ground in found {
     invariant every fact: Fact {
@@ -142,13 +162,13 @@ fn about_residents(rule: Exemption, home: Asset, family: Family, setting: Settin
         each => each.resident is some(who)
           and who < family.household.size
           and not family.household[who].documented
-          and each.is_live(today)
+          and each.is_live(since)
           and is_condition(occupant, who, fact)
       )
     }
 
     at = ground.resident else panic("a rule about an occupant rests on a resident")
-    if not family.household[at].documented and ground.is_live(today) {
+    if not family.household[at].documented and ground.is_live(since) {
       facts.append(conditions(occupant, at))
     }
   }

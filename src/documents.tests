@@ -75,6 +75,16 @@ test "a resident needs papers only for an exemption that's in force or still to 
   expect facts(Family { ..in_order(), household }) == [:residence(3), :age(3)]
 }
 
+test "a resident who has left by the move needs no papers for its first months" {
+  // She's 60 after the first three months of 2027, and moves out before or after his move.
+  var rules = plain_rules()
+  rules.residential_care.exemptions[2].after_care_starts = :months(3)
+  leaves = each("2027-09-01", "2027-09-02")
+  household = [Resident { ..resident(:child, "1967-06-01"), moves_out: day(leaves) }]
+  found = facts(Family { ..in_order(), household, planned_move: day("2027-09-01") }, rules)
+  expect found.has(:residence(0)) == (leaves == "2027-09-02")
+}
+
 test "each condition that a resident meets is a fact" {
   var rules = plain_rules()
   occupant = Occupant { relations: [:child], disabled: true, carer: true }

@@ -3,7 +3,7 @@ import time { Date, YearMonth }
 import ./changes { Arrival, Change }
 import ./document_promises { is_needed }
 import ./documents { Fact }
-import ./exemptions { circumstances, circumstances_after_move, is_undated }
+import ./exemptions { Circumstances, circumstances, is_undated }
 import ./family { Family, Setting }
 import ./forecast { Course, Month, Move, Scenario }
 import ./gifts { ReviewedGift }
@@ -141,7 +141,7 @@ fn outlook(
   var course = Course { start: scenario(rules, family, setting) }
   if move is some(date) {
     course.move = Move { date, to: scenario(rules, family, :residential_care) }
-    later_facts = circumstances_after_move(family, date)
+    later_facts = Circumstances { ..facts, care_start: date }
     for at, stake in stakes {
       later = exemptions.grounds(rules.residential_care.exemptions, stake.asset, later_facts)
       holdings[at].grounds = hand_over(holdings[at].grounds, later, date)

@@ -36,11 +36,6 @@ pub fn circumstances(family: Family, setting: Setting) -> Circumstances {
   Circumstances { household: family.household, care_start: family.care_start(setting) }
 }
 
-// In residential care after a move, the periods that run from the start of care run from its date.
-pub fn circumstances_after_move(family: Family, date: Date) -> Circumstances {
-  Circumstances { household: family.household, care_start: date }
-}
-
 pub data NoAcquiredDate { asset: Text, rule: Text }
 
 NoAcquiredDate is Shown {

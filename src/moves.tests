@@ -2,12 +2,12 @@
 import json
 import ./changes { Arrival }
 import ./estimate { Estimate, Outlook }
-import ./exemptions { Exemption }
-import ./family { Asset, Care, Family, Gift, Income }
+import ./exemptions { Exemption, Occupant }
+import ./family { Asset, Care, Family, Gift, Income, Resident }
 import ./forecast { Month }
 import ./report
 import ./rules { Rules }
-import ./samples { asset, day, gift, month, plain_family }
+import ./samples { asset, day, gift, month, plain_family, resident }
 
 const example_rules: Str = embed "../examples/rules.json"
 const example_family: Str = embed "../examples/family.json"
@@ -263,4 +263,26 @@ test "the rest of the example's report stays as it is" {
   text = report.text(county(), family, forecast_for(family))
   expect without(without(text, "With the move", "Each month"), "WITH THE MOVE", "FACTS THAT")
     == example_report
+}
+
+test "a resident's papers are asked for if only the move makes them matter" {
+  var rules = county(), family = moving_on("2028-04-10")
+  rules.residential_care.exemptions.push(Exemption {
+    name: "Relative's first year",
+    kind: :home,
+    after_care_starts: :months(12),
+    lived_in_by: Occupant { relations: [:other_relative], min_age: 60 },
+  })
+
+  family.household = [Resident { ..resident(:other_relative, "1968-06-01"), name: "Dee" }]
+
+  printed = Printed(family, rules)
+  expect printed.assets[1].starts_with("House temporarily exempt, counts from 2029-04-10")
+  expect printed.assets.last() == "Relative's first year (Dee), starts 2028-06-01, ends 2029-04-10"
+  expect printed.summary[2] == "Help STOPS in 2029-05."
+
+  staying = forecast_for(Family { ..family, planned_move: none }, rules).undocumented
+  expect not staying.has(:residence(0)) and not staying.has(:age(0))
+  expect forecast_for(family, rules).undocumented.filter(fact => not staying.has(fact))
+    == [:residence(0), :age(0)]
 }
