@@ -8,7 +8,7 @@ import ./money { Amount }
 import ./rules { Rules }
 import ./samples { asset, day, gift, month, plain_family, resident }
 import ./wealth { Wealth }
-import ./worlds { World, two_years }
+import ./worlds { World, outlooks, two_years }
 
 const example_rules: Str = embed "../examples/rules.json"
 
@@ -151,11 +151,12 @@ fn cents_held(wealth: Wealth) -> Int {
 test "no bill is left unpaid while he has something that counts" (world: World) {
   family = world.family()
   found = two_years(world.rules(), family)
-  for outlook in [found.home_care, found.residential_care] {
+  for outlook in outlooks(found) {
     var unpaid = 0
     for at, row in outlook.months {
       next = outlook.months.get(at + 1)?.wealth else outlook.closing
-      unpaid += (row.funding.he_pays + family.care(outlook.setting).monthly_living_costs).units
+      care = family.care(outlook.setting_in(row.month))
+      unpaid += (row.funding.he_pays + care.monthly_living_costs).units
       unpaid -= family.income.sum(source => source.monthly.units)
       unpaid -= cents_held(row.wealth) - cents_held(next)
       expect unpaid == 0 or (unpaid > 0 and next.counted(row.month.first_day()) == 0)

@@ -4,7 +4,7 @@ import ./family { Gift, Income, Resident }
 import ./samples { asset, day, gift, plain_family, plain_rules, resident }
 import ./shares { CoOwner, Joint }
 import ./standing { Standing }
-import ./worlds { World, two_years }
+import ./worlds { World, outlooks, two_years }
 
 // He owns a home, and everything is documented.
 fn in_order() -> Family {
@@ -96,10 +96,8 @@ test "each condition that a resident meets is a fact" {
 }
 
 fn answers(rules: Rules, family: Family) -> List<(List<Standing>, List<Funding>)> {
-  found = two_years(rules, family)
-  [found.home_care, found.residential_care].map(
-    outlook => (outlook.standings, outlook.months.map(row => row.funding))
-  )
+  outlooks(two_years(rules, family))
+    .map(outlook => (outlook.standings, outlook.months.map(row => row.funding)))
 }
 
 test "an undocumented resident or gift that isn't asked about makes no difference" (world: World) {

@@ -2,14 +2,14 @@
 // numbers such as 20270131, and asks every rule again in every month.
 import time { Date }
 import ./bands { Band, MeansTest }
-import ./changes { Cause, Change }
-import ./estimate { Estimate, Outlook }
+import ./changes { Arrival, Cause, Change }
+import ./estimate { Outlook }
 import ./exemptions { Period }
 import ./family { Asset, Care, Family, Gift, Setting }
 import ./gifts { GiftRules }
 import ./rules { Rules, SettingRules }
 import ./standing { Standing }
-import ./worlds { World, forecast_months, two_years }
+import ./worlds { World, forecast_months, outlooks, two_years }
 
 // This is right for the years that a world has.
 fn days_in(year: Int, month: Int) -> Int {
@@ -28,7 +28,7 @@ fn number(date: Date, months_later: Int = 0) -> Int {
 
 fn list_days() -> List<Int> {
   var days = List<Int>()
-  for year in 2026..2030 {
+  for year in 2026..2031 {
     for month in 1..=12 {
       for day in 1..=days_in(year, month) { days.push(year * 10_000 + month * 100 + day) }
     }
@@ -139,21 +139,28 @@ data Row {
   owed: Int = 0,
 }
 
-data Model { rules: Rules, local: SettingRules, family: Family, care: Care, assets: List<Asset> }
+data Model { rules: Rules, family: Family, start: Setting, move: Date?, assets: List<Asset> }
 
-fn Model.new(world: World, setting: Setting) -> Model {
-  rules = world.rules()
+fn Model.new(world: World, start: Setting, move: Date? = none) -> Model {
   family = world.family()
-  (local, care) = match setting {
-    :home_care => (rules.home_care, family.home_care)
-    :residential_care => (rules.residential_care, family.residential_care)
-  }
+  Model { rules: world.rules(), family, start, move, assets: in_spending_order(family.assets) }
+}
 
-  Model { rules, local, family, care, assets: in_spending_order(family.assets) }
+fn Model.setting(self, today: Int) -> Setting {
+  if @move is some(date) and today >= number(date) { :residential_care } else { @start }
+}
+
+fn Model.local(self, today: Int) -> read SettingRules {
+  if @setting(today) is :home_care { @rules.home_care } else { @rules.residential_care }
+}
+
+fn Model.care(self, today: Int) -> Care {
+  if @setting(today) is :home_care { return @family.home_care }
+  Care { ..@family.residential_care, started: @move else @family.residential_care.started }
 }
 
 fn Model.counts(self, asset: Asset, today: Int) -> Bool {
-  not is_exempt_on(today, asset, @local, @family, @care)
+  not is_exempt_on(today, asset, @local(today), @family, @care(today))
 }
 
 fn Model.first_counted_day(self, asset: Asset, today: Int) -> Date? {
@@ -168,17 +175,17 @@ fn Model.standing(self, asset: Asset) -> Standing {
 }
 
 fn Model.rows(self) -> List<Row> {
-  test = @local.means_test
   income = @family.income.sum(source => source.monthly.units)
-  benefit = if test.ignored_income.is_empty() { 0 } else { @family.income[1].monthly.units }
   var left = @assets.map(asset => shares_in_cents(asset, @rules)[0]), saved = 0, owed = 0
   var rows = List<Row>()
   for months in 0..forecast_months {
     today = number(@family.first_month.first_day(), months)
+    (test, care) = (@local(today).means_test, @care(today))
+    benefit = if test.ignored_income.is_empty() { 0 } else { @family.income[1].monthly.units }
     counts = @assets.map(asset => @counts(asset, today))
     gifts = @family.gifts.map(gift => gift_cents(gift, @rules.gifts, today))
     capital = saved + counted_cents(left, counts) + gifts.sum()
-    help = help_cents(test, capital, income - benefit, @care.monthly_fees.units)
+    help = help_cents(test, capital, income - benefit, care.monthly_fees.units)
     band: Band = if help == 0 {
       :self_funded
     } else if capital > test.lower_limit.units {
@@ -189,7 +196,7 @@ fn Model.rows(self) -> List<Row> {
 
     var row = Row { today, saved, left, counts, gifts, capital, band, help }
     saved += income
-    costs = @care.monthly_fees.units - help + @care.monthly_living_costs.units
+    costs = care.monthly_fees.units - help + care.monthly_living_costs.units
     row.shortfall = pay(costs, edit saved, edit left, counts)
     owed = pay(owed, edit saved, edit left, counts) + row.shortfall
     row.owed = owed
@@ -223,8 +230,45 @@ fn counted_cents(left: [Int], counts: [Bool]) -> Int {
   total
 }
 
-// Everything that moved his capital the way that it went.
+fn Model.moves_between(self, before: Row, after: Row) -> Bool {
+  @setting(before.today) != @setting(after.today)
+}
+
+// Whatever starts or stops counting, whichever way his capital went.
+fn Model.causes_at_move(self, before: Row, after: Row) -> List<Cause> {
+  var starting = List<Cause>(), stopping = List<Cause>()
+  for at, asset in @assets {
+    if after.left[at] == 0 or after.counts[at] == before.counts[at] { continue }
+    if after.counts[at] {
+      day = @first_counted_day(asset, before.today) else panic("it counts a month later")
+      starting.push(:exemption_ended(at, day))
+    } else {
+      stopping.push(:exemption_began(at))
+    }
+  }
+
+  for at, cents in after.gifts {
+    if cents < before.gifts[at] { stopping.push(:gift_left_review(at)) }
+  }
+
+  starting + stopping
+}
+
+fn Model.arrival(self) -> Arrival? {
+  rows = @rows()
+  for at in 1..rows.size {
+    if @moves_between(rows[at - 1], rows[at]) {
+      return Arrival { at, causes: @causes_at_move(rows[at - 1], rows[at]) }
+    }
+  }
+
+  none
+}
+
+// Except at a move, this is everything that moved his capital the way that it went.
 fn Model.causes(self, before: Row, after: Row) -> List<Cause> {
+  if @moves_between(before, after) { return @causes_at_move(before, after) }
+
   has_risen = after.capital > before.capital
   var causes = List<Cause>()
   for at, asset in @assets {
@@ -259,14 +303,14 @@ fn Model.changes(self) -> List<Change> {
   changes
 }
 
-test "every month of both settings matches the model" (world: World) {
-  found = two_years(world.rules(), world.family())
-  for (setting, outlook) in both(found) {
-    rows = Model(world, setting).rows()
+test "every month of each forecast matches the model" (world: World) {
+  for (model, outlook) in each_forecast(world) {
+    rows = model.rows()
     expect outlook.months.size == rows.size
     for at, row in outlook.months {
       expected = rows[at]
       expect number(row.month.first_day()) == expected.today
+      expect outlook.setting_in(row.month) == model.setting(expected.today)
       expect row.wealth.saved_income.units == expected.saved
       expect row.wealth.holdings.map(holding => holding.balance.units) == expected.left
       expect row.counted_capital().units == expected.capital
@@ -279,19 +323,18 @@ test "every month of both settings matches the model" (world: World) {
 }
 
 test "every classification matches a walk through the days" (world: World) {
-  for (setting, outlook) in both(two_years(world.rules(), world.family())) {
-    model = Model(world, setting)
+  for (model, outlook) in each_forecast(world) {
     expect outlook.standings == model.assets.map(asset => model.standing(asset))
   }
 }
 
 test "an exemption names a rule and a resident that are enough by themselves" (world: World) {
-  for (setting, outlook) in both(two_years(world.rules(), world.family())) {
-    model = Model(world, setting)
+  for (model, outlook) in each_forecast(world) {
     for at, holding in outlook.months[0].wealth.holdings {
       for ground in holding.grounds {
         var alone = copy model
-        alone.local.exemptions.retain(rule => rule.name == ground.rule)
+        alone.rules.home_care.exemptions.retain(rule => rule.name == ground.rule)
+        alone.rules.residential_care.exemptions.retain(rule => rule.name == ground.rule)
         alone.family.household = []
         if ground.resident is some(who) { alone.family.household.push(model.family.household[who]) }
         for row in outlook.months {
@@ -304,15 +347,18 @@ test "an exemption names a rule and a resident that are enough by themselves" (w
 }
 
 test "every change of band has the model's month and causes" (world: World) {
-  for (setting, outlook) in both(two_years(world.rules(), world.family())) {
-    expect outlook.changes == Model(world, setting).changes()
+  for (model, outlook) in each_forecast(world) {
+    expect outlook.changes == model.changes()
+    expect outlook.arrival == model.arrival()
   }
 }
 
-test "every change of band has a cause" (world: World) {
-  found = two_years(world.rules(), world.family())
-  changes = found.home_care.changes + found.residential_care.changes
-  expect changes.all(change => not change.causes.is_empty())
+test "every change of band has a cause, which may be the move" (world: World) {
+  for outlook in outlooks(two_years(world.rules(), world.family())) {
+    expect outlook.changes.all(
+      change => not change.causes.is_empty() or outlook.arrival?.at == change.at
+    )
+  }
 }
 
 test "the assets come in the model's order, with its shares" (world: World) {
@@ -326,6 +372,15 @@ test "the assets come in the model's order, with its shares" (world: World) {
   }
 }
 
-fn both(found: Estimate) -> List<(Setting, Outlook)> {
-  [(:home_care, found.home_care), (:residential_care, found.residential_care)]
+fn each_forecast(world: World) -> List<(Model, Outlook)> {
+  found = two_years(world.rules(), world.family())
+  var pairs: List<(Model, Outlook)> = [
+    (Model(world, :home_care), found.home_care),
+    (Model(world, :residential_care), found.residential_care),
+  ]
+  if world.family().planned_move is some(date) {
+    pairs.push((Model(world, :home_care, date), found.with_move else panic("he plans a move")))
+  }
+
+  pairs
 }

@@ -3,11 +3,11 @@
 import ./changes { Cause }
 import ./documents { Fact }
 import ./estimate { Estimate, Outlook }
-import ./family { Family, Setting }
+import ./family { Family }
 import ./forecast { Month }
 import ./money { Money }
 import ./report
-import ./worlds { World, two_years }
+import ./worlds { World, outlooks, two_years }
 
 // Each paragraph is a list of lines, in which " | " stands for the space between two columns.
 data Printed { family: Family, found: Estimate, paragraphs: List<List<Text>> }
@@ -19,7 +19,7 @@ fn Printed.new(world: World) -> Printed {
   paragraphs = report.text(rules, family, found, is_monthly: true)
     .split_text("\n\n")
     .map(paragraph => paragraph.lines().map(row => with_bars(row)))
-  expect paragraphs.size == 11
+  expect paragraphs.size == if family.planned_move is none { 11 } else { 14 }
   Printed { family, found, paragraphs }
 }
 
@@ -27,13 +27,17 @@ fn with_bars(row: Str) -> Text {
   row.split_text("  ").map(cell => "{cell.trim()}").filter(cell => cell != "").join(" | ")
 }
 
-// Returns the position of the setting's first paragraph. It has three.
-fn start_of(setting: Setting) -> Int {
-  if setting is :home_care { 4 } else { 7 }
-}
+// Returns the position of a forecast's first paragraph, from its place in the report. It has three.
+fn start_of(place: Int) -> Int { 4 + 3 * place }
 
-fn Printed.outlook(self, setting: Setting) -> read Outlook {
-  if setting is :home_care { @found.home_care } else { @found.residential_care }
+fn Printed.move(self) -> Text { "{@family.planned_move else panic("he plans no move")}" }
+
+fn Printed.heading(self, place: Int) -> Text {
+  match place {
+    0 => "HOME CARE"
+    1 => "RESIDENTIAL CARE"
+    else => "WITH THE MOVE ON {@move()}"
+  }
 }
 
 fn Printed.asset(self, at: Size) -> Text { @found.stakes[at].asset.name }
@@ -63,10 +67,8 @@ fn refusal(row: Month) -> Str? {
   }
 }
 
-fn summary(setting: Setting, months: [Month]) -> List<Text> {
-  var lines: List<Text> = [
-    "In {words(setting.name)}: {words(months[0].funding.band.name)} in {months[0].month}.",
-  ]
+fn summary(title: Str, months: [Month]) -> List<Text> {
+  var lines: List<Text> = ["{title}: {words(months[0].funding.band.name)} in {months[0].month}."]
   var turns = 0
   for at in 1..months.size {
     is_helped = months[at].funding.help > 0
@@ -106,9 +108,13 @@ fn debt(months: [Month]) -> List<Text> {
 test "the summary gives the months in which help starts and stops, and any debt" (world: World) {
   printed = Printed(world)
   lines = printed.paragraphs[1]
-  expect lines[1..lines.size - 1]
-    == summary(:home_care, printed.found.home_care.months)
-      + summary(:residential_care, printed.found.residential_care.months)
+  var expected = summary("In home care", printed.found.home_care.months)
+    + summary("In residential care", printed.found.residential_care.months)
+  if printed.found.with_move is some(outlook) {
+    expected += summary("With the move on {printed.move()}", outlook.months)
+  }
+
+  expect lines[1..lines.size - 1] == expected
 }
 
 test "each asset is printed with every owner's share" (world: World) {
@@ -150,9 +156,9 @@ test "each gift is printed with whether it counts, and until when" (world: World
 }
 
 // Describes the asset's exemptions that are in force or still to come.
-fn Printed.exemptions(self, setting: Setting, at: Size) -> List<Text> {
+fn Printed.exemptions(self, outlook: Outlook, at: Size) -> List<Text> {
   today = @family.first_month.first_day()
-  @outlook(setting).months[0].wealth.holdings[at].grounds.filter_map(ground => {
+  outlook.months[0].wealth.holdings[at].grounds.filter_map(ground => {
     start = ground.from else today
     if ground.until is some(end) and (end <= today or end <= start) { return none }
     who = ground.resident.map(position => " (resident {position})") else ""
@@ -164,22 +170,22 @@ fn Printed.exemptions(self, setting: Setting, at: Size) -> List<Text> {
 
 test "each asset's classification is printed under its own setting" (world: World) {
   printed = Printed(world)
-  for setting in Setting.all {
+  for place, outlook in outlooks(printed.found) {
     var rows = List<Text>()
-    for at, standing in printed.outlook(setting).standings {
+    for at, standing in outlook.standings {
       status = match standing {
         :counted => "counted"
         :exempt => "exempt"
         :temporarily_exempt(day) => "temporarily exempt, counts from {day}"
       }
 
-      reasons = printed.exemptions(setting, at)
+      reasons = printed.exemptions(outlook, at)
       rows.push("{printed.asset(at)} | {status}" + (reasons.first().map(it => " | {it}") else ""))
       for more in 1..reasons.size { rows.push(reasons[more]) }
     }
 
-    lines = printed.paragraphs[start_of(setting)]
-    expect lines[0] == words(setting.name).upper_ascii()
+    lines = printed.paragraphs[start_of(place)]
+    expect lines[0] == printed.heading(place)
     expect lines[1..] == table_of("Asset | Status | Exemptions", rows)
   }
 }
@@ -232,8 +238,7 @@ const month_headings = "Month | Band | Counted assets | Counted gifts | He pays 
 
 test "every change of band is printed in its month, and then each warning" (world: World) {
   printed = Printed(world)
-  for setting in Setting.all {
-    outlook = printed.outlook(setting)
+  for place, outlook in outlooks(printed.found) {
     months = outlook.months
     var rows: List<Text> = [
       figures(months[0]) + (refusal(months[0]).map(why => " | {why}") else ""),
@@ -241,27 +246,35 @@ test "every change of band is printed in its month, and then each warning" (worl
     var changes = 0
     for at in 1..months.size {
       var why = List<Text>()
+      has_moved = outlook.setting_in(months[at].month) != outlook.setting_in(months[at - 1].month)
       if months[at].funding.band != months[at - 1].funding.band {
         why = outlook.changes[changes].causes.map(cause => printed.cause(cause))
         changes += 1
+      } else if has_moved {
+        arrival = outlook.arrival else panic("he has moved")
+        why = arrival.causes.map(cause => printed.cause(cause))
       } else if refusal(months[at]) == refusal(months[at - 1]) {
         continue
+      }
+
+      if has_moved {
+        why.insert(0, "he moves to residential care on {printed.move()}")
       }
 
       if refusal(months[at]) is some(reason) { why.push(reason) }
       rows.push("{figures(months[at])} | {why.join("; ")}")
     }
 
-    expect printed.paragraphs[start_of(setting) + 1]
+    expect printed.paragraphs[start_of(place) + 1]
       == table_of("{month_headings} | Why", rows) + printed.warnings(outlook)
   }
 }
 
 test "the table's latest row gives each month's band, and any reason for no help" (world: World) {
   printed = Printed(world)
-  for setting in Setting.all {
-    rows = printed.paragraphs[start_of(setting) + 1][1..].filter(row => row.contains(" | "))
-    for each in printed.outlook(setting).months {
+  for place, outlook in outlooks(printed.found) {
+    rows = printed.paragraphs[start_of(place) + 1][1..].filter(row => row.contains(" | "))
+    for each in outlook.months {
       latest = rows.last_where(row => row[..7] <= "{each.month}") else panic("no first row")
       expect latest.contains(" | {words(each.funding.band.name)} | ")
       if refusal(each) is some(why) { expect latest.ends_with(why) }
@@ -271,10 +284,9 @@ test "the table's latest row gives each month's band, and any reason for no help
 
 test "the monthly table has every month's figures" (world: World) {
   printed = Printed(world)
-  for setting in Setting.all {
-    rows = printed.outlook(setting).months
-      .map(row => "{figures(row)} | {money(row.shortfall)} | {money(row.owed)}")
-    expect printed.paragraphs[start_of(setting) + 2]
+  for place, outlook in outlooks(printed.found) {
+    rows = outlook.months.map(row => "{figures(row)} | {money(row.shortfall)} | {money(row.owed)}")
+    expect printed.paragraphs[start_of(place) + 2]
       == table_of("{month_headings} | Shortfall | Owed", rows)
   }
 }
@@ -298,7 +310,7 @@ fn Printed.request(self, fact: Fact) -> Text {
 
 test "each fact that needs documents is printed, and names the right thing" (world: World) {
   printed = Printed(world)
-  lines = printed.paragraphs[10][1..]
+  lines = printed.paragraphs[printed.paragraphs.size - 1][1..]
   expect lines.size == printed.found.undocumented.size
   for at, fact in printed.found.undocumented {
     expect lines[at].starts_with("- {printed.request(fact)}")

@@ -2,7 +2,7 @@
 // meet often, and no world is refused.
 import time { Date, YearMonth }
 import ./bands { MeansTest, Tariff }
-import ./estimate { Estimate }
+import ./estimate { Estimate, Outlook }
 import ./exemptions { Exemption, Occupant, Period }
 import ./family { Asset, AssetKind, Care, Family, Gift, Income, Resident }
 import ./gifts { GiftRules }
@@ -75,6 +75,9 @@ pub data DrawnSetting {
   documented: Bool,
 }
 
+// A late one is 18 months later, which may be beyond the forecast.
+pub data DrawnMove { day: Day, is_late: Bool }
+
 pub data World {
   months_into_2027: Few,
   assets: List<DrawnAsset>,
@@ -86,6 +89,7 @@ pub data World {
   presumes_equal: Bool,
   home_care: DrawnSetting,
   residential_care: DrawnSetting,
+  move: DrawnMove?,  // unless residential care has started
 }
 
 fn later(month: YearMonth, months: Int) -> YearMonth {
@@ -129,7 +133,7 @@ fn DrawnOccupant.real(self) -> Occupant {
   }
 }
 
-fn DrawnSetting.rules(self) -> SettingRules {
+fn DrawnSetting.rules(self, label: Str) -> SettingRules {
   means_test = MeansTest {
     lower_limit: Money.units(@lower * 60),
     upper_limit: Money.units((@lower + @width) * 60),
@@ -142,7 +146,7 @@ fn DrawnSetting.rules(self) -> SettingRules {
   var exemptions = List<Exemption>()
   for at, drawn in @exemptions {
     exemptions.push(Exemption {
-      name: "rule {at}",
+      name: "{label} rule {at}",
       kind: drawn.kind.real(),
       lived_in_by: if drawn.kind is :home { drawn.occupant.map(each => each.real()) } else { none },
       after_care_starts: drawn.after_care_starts.map(length => length.real(1)),
@@ -177,9 +181,18 @@ pub fn World.rules(self) -> Rules {
       excused_recipients: [:partner],
     },
     equal_shares_unless_documented: if @presumes_equal { [:savings] } else { [] },
-    home_care: @home_care.rules(),
-    residential_care: @residential_care.rules(),
+    home_care: @home_care.rules("home"),
+    residential_care: @residential_care.rules("residential"),
   }
+}
+
+// A day that's too early becomes the first that's allowed.
+fn World.planned_move(self, first_month: YearMonth) -> Date? {
+  drawn = try @move
+  if @residential_care.started is not none { return none }
+  date = drawn.day.after(later(first_month, if drawn.is_late { 18 } else { 0 }))
+  second = first_month.first_day().with_day(2)
+  max(max(date, second), @home_care.care(first_month).started else second)
 }
 
 // Everything has its own name, so that a report which mixes two things up can be caught.
@@ -234,9 +247,17 @@ pub fn World.family(self) -> Family {
     household,
     home_care: @home_care.care(first_month),
     residential_care: @residential_care.care(first_month),
+    planned_move: @planned_move(first_month),
   }
 }
 
 pub fn two_years(rules: Rules, family: Family) -> Estimate {
   estimate.of(rules, family, later(family.first_month, forecast_months - 1))
+}
+
+// Home care's, residential care's, and then any with a move.
+pub fn outlooks(found: Estimate) -> List<Outlook> {
+  var all: List<Outlook> = [found.home_care, found.residential_care]
+  if found.with_move is some(outlook) { all.push(outlook) }
+  all
 }
