@@ -8,6 +8,8 @@ import ./forecast { Month }
 import ./report
 import ./rules { Rules }
 import ./samples { asset, day, gift, month, plain_family, resident }
+import ./standing { is_exempt }
+import ./worlds { World, two_years }
 
 const example_rules: Str = embed "../examples/rules.json"
 const example_family: Str = embed "../examples/family.json"
@@ -285,4 +287,36 @@ test "a resident's papers are asked for if only the move makes them matter" {
   expect not staying.has(:residence(0)) and not staying.has(:age(0))
   expect forecast_for(family, rules).undocumented.filter(fact => not staying.has(fact))
     == [:residence(0), :age(0)]
+}
+
+// Keeps of each holding's grounds only whether they cover the month's first day.
+fn as_judged(row: Month) -> (Month, List<Bool>) {
+  var bare = copy row
+  for edit holding in bare.wealth.holdings { holding.grounds = [] }
+  (bare, row.wealth.holdings.map(holding => is_exempt(holding.grounds, row.month.first_day())))
+}
+
+test "until the move it's the home care forecast, and he arrives with the same" (world: World) {
+  family = world.family()
+  date = family.planned_move else return
+  found = two_years(world.rules(), family)
+  moving = found.with_move else panic("he plans a move")
+  for at, row in moving.months {
+    staying = found.home_care.months[at]
+    if row.month.first_day() >= date {
+      expect as_judged(row).0.wealth == as_judged(staying).0.wealth
+      break
+    }
+
+    expect as_judged(row) == as_judged(staying)
+  }
+}
+
+test "a move changes no other forecast, and takes no fact off the list" (world: World) {
+  family = world.family()
+  found = two_years(world.rules(), family)
+  staying = two_years(world.rules(), Family { ..family, planned_move: none })
+  expect Estimate { ..found, with_move: none, undocumented: staying.undocumented } == staying
+  expect found.undocumented.filter(fact => staying.undocumented.has(fact)).size
+    == staying.undocumented.size
 }
