@@ -67,6 +67,9 @@ pub fn find(course: Course, months: [Month]) -> List<Change> {
 
 // Returns none if he doesn't move, or the forecast ends first.
 pub fn find_arrival(course: Course, months: [Month]) -> Arrival? {
+  claim result?.at
+    == months.find_where(row => course.move is some(move) and move.date <= row.month.first_day())
+
   move = try course.move
   at = try months.find_where(row => move.date <= row.month.first_day())
   before = months.get(at - 1) else panic("a move comes after the first month's first day")

@@ -3,7 +3,7 @@ import time { Date, YearMonth }
 import ./changes { Arrival, Change }
 import ./document_promises { is_needed }
 import ./documents { Fact }
-import ./exemptions { Circumstances, circumstances, is_undated }
+import ./exemptions { Circumstances, circumstances }
 import ./family { Family, Setting }
 import ./forecast { Course, Month, Move, Scenario }
 import ./gifts { ReviewedGift }
@@ -123,29 +123,15 @@ fn outlook(
   last_month: YearMonth,
 ) -> Outlook {
   proved require family.first_month <= last_month
-  claim fails == stakes.any(stake => {
-    is_undated(rules.of_setting(setting).exemptions, stake.asset)
-      or (move is not none and is_undated(rules.residential_care.exemptions, stake.asset))
-  })
-
+  claim fails == Terms { rules, family, setting, move }.lacks_a_date(stakes)
   claim if succeeds {
     Terms { rules, family, setting, move }.are_met(result, stakes, last_month)
   }
 
-  facts = circumstances(family, setting)
-  var holdings = stakes.map(stake => Holding {
-    balance: stake.shares.his,
-    grounds: exemptions.grounds(rules.of_setting(setting).exemptions, stake.asset, facts),
-  })
-
-  var course = Course { start: scenario(rules, family, setting) }
-  if move is some(date) {
-    course.move = Move { date, to: scenario(rules, family, :residential_care) }
-    later_facts = Circumstances { ..facts, care_start: date }
-    for at, stake in stakes {
-      later = exemptions.grounds(rules.residential_care.exemptions, stake.asset, later_facts)
-      holdings[at].grounds = hand_over(holdings[at].grounds, later, date)
-    }
+  holdings = opening_holdings(rules, family, stakes, setting, move)
+  course = Course {
+    start: scenario(rules, family, setting),
+    move: move.map(date => Move { date, to: scenario(rules, family, :residential_care) }),
   }
 
   standings = holdings.map(each => classify(each.grounds, family.first_month.first_day()))
@@ -161,6 +147,36 @@ fn outlook(
     months,
     closing: wealth,
   }
+}
+
+// Each holding has its grounds for the whole forecast, so nothing has to change at the move.
+fn opening_holdings(
+  rules: Rules,
+  family: Family,
+  stakes: [Stake],
+  setting: Setting,
+  move: Date?,
+) -> List<Holding> {
+  claim fails == Terms { rules, family, setting, move }.lacks_a_date(stakes)
+  claim if succeeds {
+    Terms { rules, family, setting, move }.governs(result, stakes)
+  }
+
+  claim if succeeds {
+    every at, holding in result { holding.balance == stakes[at].shares.his }
+  }
+
+  facts = circumstances(family, setting)
+  later_facts = move.map(date => Circumstances { ..facts, care_start: date })
+  stakes.map(stake => {
+    var grounds = exemptions.grounds(rules.of_setting(setting).exemptions, stake.asset, facts)
+    if later_facts is some(moved) {
+      later = exemptions.grounds(rules.residential_care.exemptions, stake.asset, moved)
+      grounds = hand_over(grounds, later, moved.care_start)
+    }
+
+    Holding { balance: stake.shares.his, grounds }
+  })
 }
 
 fn scenario(rules: Rules, family: Family, setting: Setting) -> Scenario {

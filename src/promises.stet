@@ -9,7 +9,7 @@ import ./family { Asset, Care, Family, Setting }
 import ./forecast { Month, Scenario }
 import ./rules { Rules, SettingRules, Stake }
 import ./standing { Standing, is_exempt }
-import ./wealth { Wealth }
+import ./wealth { Holding }
 
 // Says that all that he has, gave and will earn, with one month's costs, is too much for an Int,
 // or that what he'd owe with no help and nothing to spend but his income is.
@@ -87,9 +87,18 @@ spec fn Terms.exempts(self, asset: Asset, day: Date) -> Bool {
   @local(day).exemptions.any(rule => applies(rule, asset, facts, day))
 }
 
+// Says that a rule of a setting that he's ever in needs an acquired date that wasn't given.
+pub spec fn Terms.lacks_a_date(self, stakes: [Stake]) -> Bool {
+  stakes.any(stake => {
+    (@setting is :home_care and is_undated(@rules.home_care.exemptions, stake.asset))
+      or ((@setting is :residential_care or @move is not none)
+        and is_undated(@rules.residential_care.exemptions, stake.asset))
+  })
+}
+
 // Says that there's a holding for each stake, which is exempt on just the days that the rules give.
-spec fn Terms.governs(self, wealth: Wealth, stakes: [Stake]) -> Bool {
-  wealth.holdings.size == stakes.size and every at, holding in wealth.holdings {
+pub spec fn Terms.governs(self, holdings: [Holding], stakes: [Stake]) -> Bool {
+  holdings.size == stakes.size and every at, holding in holdings {
     every day: Date {
       is_exempt(holding.grounds, day) == @exempts(stakes[at].asset, day)
     }
@@ -133,7 +142,7 @@ spec fn starts_from(outlook: Outlook, stakes: [Stake]) -> Bool {
 // Says that every month is judged by its own setting's exemptions, means test and fees.
 spec fn Terms.judges_each_month(self, outlook: Outlook, stakes: [Stake]) -> Bool {
   every row in outlook.months {
-    @governs(row.wealth, stakes) and @scenario(row).is_assessed(row)
+    @governs(row.wealth.holdings, stakes) and @scenario(row).is_assessed(row)
   }
 }
 
