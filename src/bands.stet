@@ -50,11 +50,15 @@ spec fn qualifies(test: MeansTest, capital: Int, income: Int, fees: Int) -> Bool
     and due(test, capital, income) < fees
 }
 
+// Where several reasons hold, it's the first.
 spec fn Refusal.is_true(self, test: MeansTest, capital: Int, income: Int, fees: Int) -> Bool {
+  has_too_much = capital > test.upper_limit.units
+  earns_too_much = test.income_limit is some(limit) and income > limit.units
   match self {
-    :capital_over_limit => capital > test.upper_limit.units
-    :income_over_limit => test.income_limit is some(limit) and income > limit.units
-    :contribution_covers_fees => due(test, capital, income) >= fees
+    :capital_over_limit => has_too_much
+    :income_over_limit => earns_too_much and not has_too_much
+    :contribution_covers_fees =>
+      due(test, capital, income) >= fees and not has_too_much and not earns_too_much
   }
 }
 

@@ -7,6 +7,7 @@ import ./exemptions { Circumstances, circumstances }
 import ./family { Family, Setting }
 import ./forecast { Course, Month, Move, Scenario }
 import ./gifts { ReviewedGift }
+import ./move_promises { agree_before, nothing_differs_before_the_move }
 import ./promises { Terms, is_in_spending_order, is_refused, is_too_large }
 import ./rules { Rules, Stake }
 import ./standing { Standing, classify, hand_over }
@@ -96,6 +97,10 @@ pub fn of(rules: Rules, family: Family, last_month: YearMonth) -> Estimate {
     )
   }
 
+  claim if succeeds and family.planned_move is some(date) {
+    result.with_move is some(moving) and agree_before(date, moving, result.home_care)
+  }
+
   family.check()
   family.check_move()
   if last_month < family.first_month { fail Problem.ends_before_it_starts }
@@ -109,6 +114,11 @@ pub fn of(rules: Rules, family: Family, last_month: YearMonth) -> Estimate {
   residential_care = outlook(rules, family, stakes, :residential_care, none, last_month)
   with_move =
     family.planned_move.map(date => outlook(rules, family, stakes, :home_care, date, last_month))
+  if family.planned_move is some(date) and with_move is some(moving) {
+    spec at_home = Terms { rules, family, setting: :home_care }
+    proof nothing_differs_before_the_move(at_home, date, moving, home_care, stakes, last_month)
+  }
+
   gifts = rules.gifts.review(family.gifts, family.first_month)
   undocumented = documents.needed(rules, family, assets)
   Estimate { stakes, gifts, home_care, residential_care, with_move, undocumented }

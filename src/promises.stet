@@ -69,7 +69,7 @@ spec fn Terms.care(self, day: Date) -> Care {
 }
 
 // What the month is judged by, which is the setting of its first day.
-spec fn Terms.scenario(self, row: Month) -> Scenario {
+pub spec fn Terms.scenario(self, row: Month) -> Scenario {
   Scenario {
     means_test: @local(row.month.first_day()).means_test,
     gift_rules: @rules.gifts,
