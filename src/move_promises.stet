@@ -88,8 +88,6 @@ proof fn same_start_same_month(
   claim is_same_month(a, b) and is_same_money(after_a, after_b)
 
   same_sums(a.wealth.holdings, b.wealth.holdings, a.month.first_day())
-  prove a.funding == b.funding
-  prove after_a.net_worth() == after_b.net_worth()
   if every at, holding in after_a.holdings { holding.balance <= after_b.holdings[at].balance } {
     less_in_all(after_a.holdings, after_b.holdings)
   } else {
