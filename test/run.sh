@@ -21,12 +21,14 @@ copies() {
 }
 
 # Writes a family with $1 joint accounts, of which he owns 100 each, and $1 gifts of 1. His living
-# costs are $2, or nothing.
+# costs are $2, or nothing, and he moves on $3 if that's given.
 write_family() {
   joint='{"his_parts": 1, "co_owners": [{"name": "Ann", "parts": 2}]}'
   care='{"monthly_fees": 10000, "monthly_living_costs": '"${2:-0}"'}'
+  move=${3:+'"planned_move": "'$3'",'}
   cat > family.json <<END
 {
+  $move
   "parent": "Arthur",
   "first_month": "2027-01",
   "assets": [$(copies "$1" '{"name": "Account", "kind": "savings", "value": 300, "joint": '"$joint}")],
@@ -62,6 +64,19 @@ write_family 20 100
 "$PROGRAM" rules.json family.json --through 9999-12 --monthly > out
 expect_count 2 '^9999-12  maximum help.* 9,565,600.00$'
 expect_count 2 'he still owes 9,565,600.00'
+
+# He has spent 240,000 when he moves, and the year's exemption then puts off the rest.
+write_family 10000 0 2029-01-01
+"$PROGRAM" rules.json family.json > out
+expect_count 1 'Help starts in 2029-01'
+expect_count 1 'Help STOPS in 2030-01'
+expect_count 2 'Help starts in 2036-03'
+expect_count 10000 'First year, starts 2029-01-01, ends 2030-01-01'
+
+write_family 20 100 6000-06-15
+"$PROGRAM" rules.json family.json --through 9999-12 --monthly > out
+expect_count 1 '^6000-07  maximum help.* he moves to residential care on 6000-06-15$'
+expect_count 3 '^9999-12  maximum help.* 9,565,600.00$'
 
 code=0
 "$PROGRAM" rules.json missing.json > out 2>&1 || code=$?
