@@ -3,8 +3,9 @@
 Estimates whether a parent qualifies for help with care costs, and when that would change. You enter
 the local rules and the family's facts. For home care and for residential care, it says which assets
 count, which funding band he's in, the months in which the band changes, and which facts still need
-documents. It's an estimate from what you enter: it comes with no real place's rules, and it assumes
-that prices, income and limits stay as they are.
+documents. It does the same for a planned move from one to the other. It's an estimate from what you
+enter: it comes with no real place's rules, and it assumes that prices, income and limits stay as they
+are.
 
 ## Running it
 
@@ -39,7 +40,7 @@ monthly (multiply a weekly one by 52/12). A `?` marks what may be left out. Unkn
 | An exemption | A `name` and the `kind` of asset that it covers. It lasts while all of its conditions hold: `after_care_starts`? and `after_acquiring`?, such as `{"weeks": 12}` or `{"months": 6}`, and for the home, `lived_in_by`? |
 | `lived_in_by` | `relations`, `min_age`?, `under_age`?, `disabled`? and `carer`?, all of which one resident has to meet. For "60 or over, or under 18", write two exemptions |
 
-**The family** has the `parent`'s name, the forecast's `first_month`, and:
+**The family** has the `parent`'s name, the forecast's `first_month`, a `planned_move`? (see below), and:
 
 | Field | Each has |
 |-|-|
@@ -67,10 +68,36 @@ His capital is his share of each counted asset, plus any income he has saved and
 | partial help | Capital is above that, and at or below the upper limit | That, and the tariff |
 | self-funded | Capital or income is over its limit, or what he'd pay covers the fees | All the fees |
 
+## A planned move
+
+To forecast home care first and residential care later, add his first day in residential care to the
+family's file:
+
+    "first_month": "2027-01",
+    "planned_move": "2029-03-15",
+
+It has to be after the first month's first day, and not before home care's `started`, and residential
+care can't have `started`. It may be after the last month. The other two forecasts stay as they are,
+and the report gains a third, headed `WITH THE MOVE ON 2029-03-15`. For the example family, its summary
+begins:
+
+    With the move on 2029-03-15: self-funded in 2027-01.
+      Help starts in 2028-05.
+      Help STOPS in 2029-07.
+      Help starts in 2031-07.
+
+What's left of each asset, his saved income and his debt carry over. Home care's exemptions end at the
+move. Residential care's begin no earlier, and their `after_care_starts` periods run from its date.
+Gifts, ages and `after_acquiring` periods keep their dates.
+
+A month isn't divided. It takes its means test, exemptions, fees and living costs from the setting that
+he's in on its first day. So a move later in a month is first charged in the next, and the forecast
+leaves out what the days in between would really cost.
+
 ## When he can't pay
 
 What he can't pay, he owes, and he pays it as soon as he has spare income or an asset that counts. That
-setting's summary then ends with when he falls behind, the most that he owes, and either the month of
+forecast's summary then ends with when he falls behind, the most that he owes, and either the month of
 his last repayment or what he still owes:
 
     He falls behind in 2027-03, and owes as much as 58,600.00 (in 2028-08).
@@ -90,7 +117,7 @@ report warns of the first month in which an exemption rests on that assumption.
 Only src/main.stet reads or prints anything. Another Stet program adds this folder with
 `stet add DIR care/care_funding`. Its `estimate` takes a `Rules`, a `Family` and the last month, and
 returns plain data, in which each month has its `funding`, its `shortfall` and what's `owed` at its end.
-care_funding.stet lists the types, and passes the call on to `estimate.of` in src/.
+care_funding.stet lists the types, and passes each call on to `estimate.of` in src/.
 
 ```stet
 import time { YearMonth }
@@ -102,11 +129,16 @@ fn first_month_of_help(rules: Rules, family: Family, through: YearMonth) -> Year
 }
 ```
 
+`estimate` leaves out any `planned_move`, so that its callers have no new failure to handle.
+`estimate_with_move` takes the same arguments, and also fails with a `BadMove`. If the family plans a
+move, its answer has the third forecast in `with_move`. There `setting_in(row.month)` gives each month's
+setting, and `arrival` is his first month in residential care, with what else changes in it.
+
 ## What's proved, and what's tested
 
-These are proved of `estimate.of`, for any rules and family, and for each setting by its own rules,
-fees and start of care. They cover every call that doesn't panic. src/promises.stet has most of the
-wording.
+These are proved of `estimate.of`, for any rules and family, and for each forecast by the rules, fees
+and start of care of the setting that he's in on the day. They cover every call that doesn't panic.
+src/promises.stet has most of the wording.
 
 - It gives an estimate unless the entries have one of the faults that NOTES.md lists, and it always
   refuses those. Whether two spellings are the same name is only tested.
@@ -114,8 +146,9 @@ wording.
   of the fraction that the rules accept. Each forecast starts with his shares, nothing more and no debt.
 - An asset is exempt on just the days when some rule's conditions hold, with weeks, months and ages
   counted by the calendar. A period only sets an end, so it also covers the days of the first month
-  before it starts. An asset is classified as counted only if no rule exempts it on the first day, as
-  exempt only if that never ends, and otherwise as temporarily exempt, with the first day that it counts.
+  before it starts, though none of residential care's covers a day before a move. An asset is classified
+  as counted only if no rule exempts it on the first day, as exempt only if that never ends, and
+  otherwise as temporarily exempt, with the first day that it counts.
 - Every gift is listed, with whether it counts, a true reason if it doesn't, and the month in which it
   leaves the review period.
 - The forecast has every month from the first through the last. Each counts what isn't exempt on its
@@ -133,7 +166,13 @@ wording.
   order.
 - The facts that need documents are exactly the undocumented ones among: each asset's value and
   ownership, an acquired date that a rule uses, gifts in the review period, income, fees, the start of
-  care, and what a rule asks of a resident on whose account it exempts the home, now or later.
+  care, and what a rule asks of a resident on whose account it exempts the home, now or later, in
+  any of the forecasts.
+- There's a third forecast just when a move is planned, and all of the above holds of it, across the
+  move too. So the move neither gives nor takes a cent. Each month that starts before the move has the
+  same figures, band and exempt assets as in the home care forecast, and leaves him with the same money
+  and debt. Each later one is judged by residential care's rules, with its care periods running from the
+  move. Each month's setting and the month of his arrival are given correctly.
 
 It's also proved that, with the same income and fees, less capital never means less help in a month.
 
@@ -141,9 +180,10 @@ The proofs stop at the `Estimate`. These are only tested:
 
 | What | How |
 |-|-|
-| Who gets an odd cent, the order of spending within a group, the causes of a change of band, and the rule and resident that are named beside an exemption | Against a slow model on generated families (src/model.tests), which also checks the shares, classifications, months and changes a second way |
+| Who gets an odd cent, the order of spending within a group, the causes of a change of band and those at the move, and the rule and resident that are named beside an exemption | Against a slow model on generated families (src/model.tests), which also checks the shares, classifications, months and changes a second way |
+| That a move leaves the other two forecasts exactly as they were | On generated families (src/moves.tests), and against examples/report.txt |
 | That the printed report says what the estimate does, including its lines on debt and its warnings | By reading it back on generated families (src/printed.tests), and against examples/report.txt |
-| Reading the files, the message for a refusal, exit codes, and that care_funding.stet passes its call on | By examples |
+| Reading the files, the message for a refusal, exit codes, and that care_funding.stet passes its calls on, with or without the move | By examples |
 
 Overflow, indexes and a few internal assumptions are checked at run time, where a failure would stop
 the program. No test has made one fail.
