@@ -1,7 +1,7 @@
 # Notes
 
 ## Open questions about the spec
-None.
+- Should `--latest-gifts N` ever leave out a gift that's inside the review period? Its ticket asks for the N latest gifts, but SPEC.md and rule 3 say that such a gift is always shown, and the ticket doesn't mention that. So the rule is kept: if more than N gifts are inside the review period, the table lists all of those, and has more than N rows. With the example family, `--latest-gifts 1` lists Ben's counted 8,000 as well as Eli's 200.
 
 ## Rules that must always hold
 1. Only Dad's share of a joint asset counts, and all the shares add up to its value, to the cent.
@@ -14,6 +14,8 @@ None.
 8. He never ends a month owing money while he has something left that counted on its first day.
 9. With a planned move, every month before it is exactly as in the home care forecast, and every month from it is judged by residential care's rules. The move itself neither gives nor takes a cent, and rules 1 to 8 hold across it.
 10. A planned move changes neither of the other two forecasts.
+11. Each gift is either in the GIFTS table or in the number and total of the line under it, and never in both.
+12. `--latest-gifts` changes nothing outside the GIFTS section.
 
 ## Other rules
 - Each setting is forecast by itself, as if he were in it from the first month on. A planned move adds a third forecast, in which he's in home care before its date and in residential care from it.
@@ -36,6 +38,8 @@ None.
 - Spare income is saved once he owes nothing, and always counts. Income that the means test ignores is still his to spend.
 - What's left of an asset that he has drawn on can become exempt again, as if he had borrowed against it. Directly after its "sell or borrow" line, the report warns of the first later month that begins with it exempt and some of his share left.
 - A resident's papers are asked for only if an exemption rests on them, now or later, in any of the forecasts. The planned date needs none. A gift's are asked for whenever it's in the review period.
+- `--latest-gifts N` lists the N latest gifts by date, and any other that's inside the first month's review period. Of two with the same date, the one entered later is the later. The rows stay in the order entered, and the columns fit the rows that are listed.
+- In the `--monthly` tables, every amount is aligned on the right.
 - The summary gives the first four months in which help starts or stops, and counts the rest. Each forecast's table has them all.
 - That table gives the reason beside each self-funded row, and has a new row when only the reason changes.
 - Rules aren't read if a `lived_in_by` could match nobody: it has no relations, or no age fits it.
