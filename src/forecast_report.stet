@@ -88,18 +88,18 @@ pub fn details(family: Family, stakes: [Stake], outlook: Outlook) -> Text {
     rows.push(figures(row) + [why.join("; ")])
   }
 
-  month_table(rows, ["Why"]) + sales(stakes, outlook) + shortfalls(outlook.months)
+  month_table(rows, ["Why"], :left) + sales(stakes, outlook) + shortfalls(outlook.months)
 }
 
 pub fn every_month(outlook: Outlook) -> Text {
   rows = outlook.months.map(row => figures(row) + [amount(row.shortfall), amount(row.owed)])
-  month_table(rows, ["Shortfall", "Owed"])
+  month_table(rows, ["Shortfall", "Owed"], :right)
 }
 
-fn month_table(rows: List<List<Text>>, last_headings: List<Text>) -> Text {
+fn month_table(rows: List<List<Text>>, last_headings: List<Text>, last_alignment: Align) -> Text {
   headings: List<Text> = ["Month", "Band", "Counted assets", "Counted gifts", "He pays", "Help"]
-  alignments: List<Align> = [:left, :left, :right, :right, :right, :right, :left, :right]
-  columns(headings + last_headings, rows, alignments)
+  alignments: List<Align> = [:left, :left, :right, :right, :right, :right]
+  columns(headings + last_headings, rows, alignments + last_headings.map(_ => last_alignment))
 }
 
 fn figures(row: Month) -> List<Text> {

@@ -53,6 +53,17 @@ test "--monthly lists every month" with scenarios {
   })
 }
 
+test "--monthly aligns every amount on the right" with scenarios {
+  with_examples(() => {
+    home_care = """
+      Month    Band         Counted assets  Counted gifts   He pays  Help  Shortfall  Owed
+      2027-01  self-funded       32,000.00       8,000.00  1,400.00  0.00       0.00  0.00
+      """
+    expect run_command("rules family --through 2027-01 --monthly").stdout
+      .contains("\n\n{home_care}\n\nRESIDENTIAL CARE\n")
+  })
+}
+
 test "the example family never owes anything" with scenarios {
   with_examples(() => {
     output = run_command("rules family --monthly").stdout
