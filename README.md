@@ -12,6 +12,7 @@ are.
     stet build
     tmp/main examples/rules.json examples/family.json
     tmp/main examples/rules.json examples/family.json --through 2029-12 --monthly
+    tmp/main examples/rules.json examples/family.json --latest-gifts 2
 
 The first report is in [examples/report.txt](examples/report.txt), and its summary includes:
 
@@ -23,6 +24,14 @@ The first report is in [examples/report.txt](examples/report.txt), and its summa
 The forecast runs for 20 years, or `--through` a month that you choose. `--monthly` lists every month,
 with the part of its costs that he can't pay (`Shortfall`) and his debt at its end (`Owed`).
 The exit code is 1 if a file can't be used, 2 for a wrong command line, and 3 if output was lost.
+
+`--latest-gifts N` shortens the GIFTS table to the N latest gifts, where N is from 1 to 9999. A line
+under the table sums up the rest, and nothing else in the report changes:
+
+    And 1 earlier gift, worth 15,000.00 in all.
+
+A gift inside the review period is always listed, so the table has more than N rows if more than N
+gifts are inside it.
 
 ## What to enter
 

@@ -8,6 +8,7 @@ import ./estimate
 import ./family { Family }
 import ./report
 import ./rules { Rules }
+import ./shortlist { GiftCount }
 
 const default_months = 240
 
@@ -15,12 +16,16 @@ const default_months = 240
 data Options {
   rules: cli.File,
   family: cli.File,
-  through: YearMonth?,  // the forecast's last month, which by default makes it 20 years long
-  monthly: Bool,        // list every month, and not just those in which the band changes
+  through: YearMonth?,       // the forecast's last month, which by default makes it 20 years long
+  monthly: Bool,             // list every month, and not just those in which the band changes
+  latest_gifts: GiftCount?,  // list only the N latest gifts, and any others in the review period
 }
 
 Options is cli.Cli {
-  rules as "RULES", family as "FAMILY", through as "--through YYYY-MM"
+  rules as "RULES",
+  family as "FAMILY",
+  through as "--through YYYY-MM",
+  latest_gifts as "--latest-gifts N"
 }
 
 data BadFile { name: Text, reason: Text }
@@ -43,7 +48,8 @@ fn run(options: Options) -> Text {
   rules = load<Rules>(options.rules)
   family = load<Family>(options.family)
   last_month = options.through else default_last_month(family.first_month)
-  report.text(rules, family, estimate.of(rules, family, last_month), options.monthly)
+  found = estimate.of(rules, family, last_month)
+  report.text(rules, family, found, options.monthly, options.latest_gifts)
 }
 
 fn main() -> u8 {

@@ -168,6 +168,59 @@ test "a move is refused unless it's from home care, after the first day" with sc
   })
 }
 
+// Returns the report with these lines under the GIFTS heading, in place of those that it has.
+fn with_gift_lines(report_text: Str, lines: Str) -> Text {
+  heading = "GIFTS (reviewed for 60 months before 2027-01)\n"
+  report_text.split_text("\n\n")
+    .map(section => if section.starts_with(heading) { "{heading}{lines}" } else { "{section}" })
+    .join("\n\n")
+}
+
+const two_latest_gifts = """
+  Date        To      Value  Treatment
+  2022-10-12  Ben  8,000.00  counted, and drops out in 2027-11
+  2026-12-25  Eli    200.00  in the review period, but too small to count
+  And 1 earlier gift, worth 15,000.00 in all.
+  """
+
+test "--latest-gifts shortens the table of gifts, and changes nothing else" with scenarios {
+  with_examples(() => {
+    expect run_command("rules family --latest-gifts 2")
+      == CommandResult { stdout: with_gift_lines(example_report, two_latest_gifts) }
+  })
+}
+
+test "--latest-gifts never leaves out a gift that's inside the review period" with scenarios {
+  with_examples(() => {
+    expect run_command("rules family --latest-gifts 1")
+      == CommandResult { stdout: with_gift_lines(example_report, two_latest_gifts) }
+  })
+}
+
+test "--latest-gifts changes nothing if there are no more gifts than that" with scenarios {
+  with_examples(() => {
+    expect run_command("rules family --latest-gifts {each(3, 9999)}")
+      == CommandResult { stdout: example_report }
+  })
+}
+
+test "--latest-gifts works with the other options and a planned move" with scenarios {
+  with_examples(() => {
+    move = `"planned_move": "2029-03-15", "parent"`
+    whole = with_family(`"parent"`, move, "--through 2031-12 --monthly").stdout
+    expect whole.contains("WITH THE MOVE ON 2029-03-15") and whole.contains("2019-06-01  Ann")
+    expect with_family(`"parent"`, move, "--through 2031-12 --monthly --latest-gifts 2")
+      == CommandResult { stdout: with_gift_lines(whole, two_latest_gifts) }
+  })
+}
+
+test "--latest-gifts takes only a whole number from 1 to 9999" with scenarios {
+  with_examples(() => {
+    ran = run_command("rules family --latest-gifts {each("0", "-1", "2.5", "10000", "ten", "")}")
+    expect ran.exit_code == 2 and ran.stdout == ""
+  })
+}
+
 test "mistakes in the rules are refused" with scenarios {
   with_examples(() => {
     expect with_rules("min_age", "minimum_age") == refusal(

@@ -6,15 +6,22 @@ import ./forecast_report
 import ./gifts { ReviewedGift }
 import ./layout { amount, columns, line }
 import ./rules { Rules, Stake }
+import ./shortlist { GiftCount }
 import ./standing { Ground, Standing }
 
 // `found` has to be the estimate for these rules and this family.
-pub fn text(rules: Rules, family: Family, found: Estimate, is_monthly: Bool = false) -> Text {
+pub fn text(
+  rules: Rules,
+  family: Family,
+  found: Estimate,
+  is_monthly: Bool = false,
+  latest_gifts: GiftCount? = none,
+) -> Text {
   var sections: List<Text> = [
     line("Care funding estimate for {family.parent}") + line("Rules: {rules.name}"),
     summary_section(found),
     assets_section(found.stakes),
-    gifts_section(rules, family, found.gifts),
+    gifts_section(rules, family, found.gifts, latest_gifts),
     setting_section(family, found.stakes, found.home_care, is_monthly),
     setting_section(family, found.stakes, found.residential_care, is_monthly),
   ]
@@ -56,11 +63,25 @@ fn co_owners(stake: Stake) -> Text {
   shares.join(", ") + note
 }
 
-fn gifts_section(rules: Rules, family: Family, gifts: [ReviewedGift]) -> Text {
-  rows: List<List<Text>> =
-    gifts.map(each => ["{each.gift.date}", each.gift.to, amount(each.gift.value), treatment(each)])
+fn gifts_section(rules: Rules, family: Family, gifts: [ReviewedGift], latest: GiftCount?) -> Text {
+  chosen = shortlist.of(gifts, latest)
+  rows: List<List<Text>> = chosen.listed.map(each => [
+    "{each.gift.date}",
+    each.gift.to,
+    amount(each.gift.value),
+    treatment(each),
+  ])
   "GIFTS (reviewed for {rules.gifts.review_months} months before {family.first_month})\n"
     + columns(["Date", "To", "Value", "Treatment"], rows, [:left, :left, :right])
+    + earlier_gifts(chosen.left_out)
+}
+
+fn earlier_gifts(left_out: [ReviewedGift]) -> Text {
+  if left_out.is_empty() { return "" }
+
+  // The estimate has refused gifts that are too large to add up.
+  total = left_out.sum(each => each.gift.value)
+  line("And {left_out.size.with_noun("earlier gift")}, worth {amount(total)} in all.")
 }
 
 fn treatment(reviewed: ReviewedGift) -> Text {
