@@ -7,16 +7,17 @@ import ./family { Family }
 import ./forecast { Month }
 import ./money { Money }
 import ./report
+import ./shortlist { GiftCount }
 import ./worlds { World, outlooks, two_years }
 
 // Each paragraph is a list of lines, in which " | " stands for the space between two columns.
 data Printed { family: Family, found: Estimate, paragraphs: List<List<Text>> }
 
-fn Printed.new(world: World) -> Printed {
+fn Printed.new(world: World, latest_gifts: GiftCount? = none) -> Printed {
   rules = world.rules()
   family = world.family()
   found = two_years(rules, family)
-  paragraphs = report.text(rules, family, found, is_monthly: true)
+  paragraphs = report.text(rules, family, found, is_monthly: true, latest_gifts: latest_gifts)
     .split_text("\n\n")
     .map(paragraph => paragraph.lines().map(row => with_bars(row)))
   expect paragraphs.size == if family.planned_move is none { 11 } else { 14 }
@@ -153,6 +154,45 @@ test "each gift is printed with whether it counts, and until when" (world: World
   })
 
   expect printed.paragraphs[3][1..] == table_of("Date | To | Value | Treatment", rows)
+}
+
+// Counts the gifts that have a later date than this one, or the same date and a later entry.
+fn gifts_after(family: Family, at: Size) -> Int {
+  var count = 0
+  for other, gift in family.gifts {
+    if (gift.date, other) > (family.gifts[at].date, at) { count += 1 }
+  }
+
+  count
+}
+
+test "a short table has the latest gifts and all in review, and sums up the rest" (world: World) {
+  count = each(1, 2, 5)
+  whole = Printed(world)
+  family = whole.family
+  review_start = family.first_month.first_day().plus_months(-Int(world.rules().gifts.review_months))
+    else panic("every drawn review period is within the calendar")
+  var section = copy whole.paragraphs[3][..2]
+  var left_out = 0, total: Money = 0
+  for at, gift in family.gifts {
+    if gifts_after(family, at) < count or gift.date >= review_start {
+      section.push(whole.paragraphs[3][2 + at])
+    } else {
+      left_out += 1
+      total += gift.value
+    }
+  }
+
+  if left_out == 1 {
+    section.push("And 1 earlier gift, worth {money(total)} in all.")
+  }
+
+  if left_out > 1 {
+    section.push("And {left_out} earlier gifts, worth {money(total)} in all.")
+  }
+
+  expect Printed(world, count).paragraphs
+    == whole.paragraphs[..3] + [section] + whole.paragraphs[4..]
 }
 
 // Describes the asset's exemptions that are in force or still to come.

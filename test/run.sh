@@ -55,6 +55,17 @@ expect_count 1 'Help STOPS in 2028-01'
 expect_count 1 'Help starts in 2036-03'
 expect_count 10000 'Ben  *1.00  counted'
 
+# Gifts inside the review period are all listed, and older ones are summed up.
+"$PROGRAM" rules.json family.json --latest-gifts 1 > short
+cmp out short
+sed 's/2026-01-01/2016-01-01/' family.json > old_gifts.json
+"$PROGRAM" rules.json old_gifts.json --latest-gifts 9999 > out
+expect_count 9999 'Ben  *1.00  before the review period'
+expect_count 1 '^And 1 earlier gift, worth 1.00 in all.$'
+"$PROGRAM" rules.json old_gifts.json --latest-gifts 1 > out
+expect_count 1 'Ben  *1.00  before the review period'
+expect_count 1 '^And 9,999 earlier gifts, worth 9,999.00 in all.$'
+
 write_family 20
 "$PROGRAM" rules.json family.json --through 9999-12 --monthly > out
 expect_count 2 '^9999-12  maximum help'
