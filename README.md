@@ -185,13 +185,18 @@ src/promises.stet has most of the wording.
 
 It's also proved that, with the same income and fees, less capital never means less help in a month.
 
-The proofs stop at the `Estimate`. These are only tested:
+For `--latest-gifts N`, the choice of gifts is proved (src/shortlist.stet). The N latest and all that
+are inside the review period are chosen, and no others, in the order entered. Each gift is either
+chosen or left out, and never both.
+
+Otherwise the proofs stop at the `Estimate`. These are only tested:
 
 | What | How |
 |-|-|
 | Who gets an odd cent, the order of spending within a group, the causes of a change of band and those at the move, and the rule and resident that are named beside an exemption | Against a slow model on generated families (src/model.tests), which also checks the shares, classifications, months and changes a second way |
 | That a move leaves the other two forecasts exactly as they were | On generated families (src/moves.tests), and against examples/report.txt |
 | That the printed report says what the estimate does, including its lines on debt and its warnings | By reading it back on generated families (src/printed.tests), and against examples/report.txt |
+| That the shortened GIFTS table prints the chosen gifts, that its line gives the number and total of the rest, and that nothing else in the report changes | On generated families (src/printed.tests), and by examples |
 | Reading the files, the message for a refusal, exit codes, and that care_funding.stet passes its calls on, with or without the move | By examples |
 
 Overflow, indexes and a few internal assumptions are checked at run time, where a failure would stop

@@ -9,11 +9,31 @@ pub data Shortlist { listed: List<ReviewedGift>, left_out: List<ReviewedGift> }
 // Lists the latest gifts, or all of them if there's no count. One that's inside the review period
 // is listed even if that makes too many, since it always has to be shown.
 pub fn of(gifts: [ReviewedGift], count: GiftCount?) -> Shortlist {
-  latest_count = count else return Shortlist { listed: gifts, left_out: [] }
+  // Each gift is in just one of the lists, so no money goes missing or is given twice.
+  claim every one: ReviewedGift {
+    result.listed.count_of(one) + result.left_out.count_of(one) == gifts.count_of(one)
+  }
 
-  // The sort is stable, so of two gifts with the same date, the one entered later is the later.
-  by_date = gifts.sorted_indexes((a, b) => a.gift.date < b.gift.date)
-  latest = Set.of(by_date.last_items(latest_count))
+  claim result.listed.sum(each => each.gift.value) + result.left_out.sum(each => each.gift.value)
+    == gifts.sum(each => each.gift.value)
+
+  // No gift inside the review period is hidden, however small the count.
+  claim every each in result.left_out { each.treatment is :before_review_period }
+  claim if count is none { result.listed == gifts }
+
+  // Just those gifts and the latest ones are listed, in the order in which they were entered.
+  claim if count is some(wanted) {
+    result.listed
+      == range_list(0, gifts.size)
+        .filter(
+          at => latest_positions(gifts, wanted).has(at)
+            or gifts[at].treatment is not :before_review_period
+        )
+        .map(at => gifts[at])
+  }
+
+  latest_count = count else return Shortlist { listed: gifts, left_out: [] }
+  latest = Set.of(latest_positions(gifts, latest_count))
   var listed = List<ReviewedGift>(), left_out = List<ReviewedGift>()
   for at, each in gifts {
     if latest.has(at) or each.treatment is not :before_review_period {
@@ -24,4 +44,17 @@ pub fn of(gifts: [ReviewedGift], count: GiftCount?) -> Shortlist {
   }
 
   Shortlist { listed, left_out }
+}
+
+fn latest_positions(gifts: [ReviewedGift], count: GiftCount) -> List<Int> {
+  claim result.size == min(count, gifts.size) and result.all_distinct(at => at)
+
+  // Every other gift has an earlier date, or the same date and an earlier entry.
+  claim every at in result {
+    0 <= at < gifts.size and every other, each in gifts {
+      result.has(other) or (each.gift.date, other) < (gifts[at].gift.date, at)
+    }
+  }
+
+  gifts.sorted_indexes((a, b) => a.gift.date < b.gift.date).last_items(count)
 }
