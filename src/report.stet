@@ -64,16 +64,16 @@ fn co_owners(stake: Stake) -> Text {
 }
 
 fn gifts_section(rules: Rules, family: Family, gifts: [ReviewedGift], latest: GiftCount?) -> Text {
-  chosen = shortlist.of(gifts, latest)
-  rows: List<List<Text>> = chosen.listed.map(each => [
-    "{each.gift.date}",
-    each.gift.to,
-    amount(each.gift.value),
-    treatment(each),
-  ])
-  "GIFTS (reviewed for {rules.gifts.review_months} months before {family.first_month})\n"
-    + columns(["Date", "To", "Value", "Treatment"], rows, [:left, :left, :right])
-    + earlier_gifts(chosen.left_out)
+  heading = "GIFTS (reviewed for {rules.gifts.review_months} months before {family.first_month})\n"
+  count = latest else return heading + gifts_table(gifts)
+  chosen = shortlist.of(gifts, count)
+  heading + gifts_table(chosen.listed) + earlier_gifts(chosen.left_out)
+}
+
+fn gifts_table(gifts: [ReviewedGift]) -> Text {
+  rows: List<List<Text>> =
+    gifts.map(each => ["{each.gift.date}", each.gift.to, amount(each.gift.value), treatment(each)])
+  columns(["Date", "To", "Value", "Treatment"], rows, [:left, :left, :right])
 }
 
 fn earlier_gifts(left_out: [ReviewedGift]) -> Text {

@@ -6,9 +6,9 @@ pub type GiftCount = Int where 1 <= it <= 9999
 // Both lists are in the order in which the gifts were entered.
 pub data Shortlist { listed: List<ReviewedGift>, left_out: List<ReviewedGift> }
 
-// Lists the latest gifts, or all of them if there's no count. One that's inside the review period
-// is listed even if that makes too many, since it always has to be shown.
-pub fn of(gifts: [ReviewedGift], count: GiftCount?) -> Shortlist {
+// Lists the latest gifts. One that's inside the review period is listed even if that makes too
+// many, since it always has to be shown.
+pub fn of(gifts: [ReviewedGift], count: GiftCount) -> Shortlist {
   // Each gift is in just one of the lists, so no money goes missing or is given twice.
   claim every one: ReviewedGift {
     result.listed.count_of(one) + result.left_out.count_of(one) == gifts.count_of(one)
@@ -19,21 +19,17 @@ pub fn of(gifts: [ReviewedGift], count: GiftCount?) -> Shortlist {
 
   // No gift inside the review period is hidden, however small the count.
   claim every each in result.left_out { each.treatment is :before_review_period }
-  claim if count is none { result.listed == gifts }
 
   // Just those gifts and the latest ones are listed, in the order in which they were entered.
-  claim if count is some(wanted) {
-    result.listed
-      == range_list(0, gifts.size)
-        .filter(
-          at => latest_positions(gifts, wanted).has(at)
-            or gifts[at].treatment is not :before_review_period
-        )
-        .map(at => gifts[at])
-  }
+  claim result.listed
+    == range_list(0, gifts.size)
+      .filter(
+        at => latest_positions(gifts, count).has(at)
+          or gifts[at].treatment is not :before_review_period
+      )
+      .map(at => gifts[at])
 
-  latest_count = count else return Shortlist { listed: gifts, left_out: [] }
-  latest = Set.of(latest_positions(gifts, latest_count))
+  latest = Set.of(latest_positions(gifts, count))
   var listed = List<ReviewedGift>(), left_out = List<ReviewedGift>()
   for at, each in gifts {
     if latest.has(at) or each.treatment is not :before_review_period {
