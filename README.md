@@ -145,59 +145,76 @@ setting, and `arrival` is his first month in residential care, with what else ch
 
 ## What's proved, and what's tested
 
-These are proved of `estimate.of`, for any rules and family, and for each forecast by the rules, fees
-and start of care of the setting that he's in on the day. They cover every call that doesn't panic.
-src/promises.stet has most of the wording.
+The proofs are about the estimate itself, for any rules and family. Reading the files and printing the
+report are only tested. The claims are on `estimate.of`, and src/promises.stet has most of their wording.
 
-- It gives an estimate unless the entries have one of the faults that NOTES.md lists, and it always
-  refuses those. Whether two spellings are the same name is only tested.
+**The entries**
+- It always refuses the faults that NOTES.md lists, and otherwise gives an estimate. Whether two
+  spellings are the same name is only tested.
+
+**Assets and gifts**
 - Every asset is there once. Its shares add up to its value exactly, and each owner's is within a cent
-  of the fraction that the rules accept. Each forecast starts with his shares, nothing more and no debt.
+  of the fraction that the rules accept.
 - An asset is exempt on just the days when some rule's conditions hold, with weeks, months and ages
-  counted by the calendar. A period only sets an end, so it also covers the days of the first month
-  before it starts, though none of residential care's covers a day before a move. An asset is classified
-  as counted only if no rule exempts it on the first day, as exempt only if that never ends, and
-  otherwise as temporarily exempt, with the first day that it counts.
+  counted by the calendar. If care started or he acquired the asset partway through the first month, a
+  period that runs from that date also covers the month's earlier days.
+- An asset is called counted only if no rule exempts it on the forecast's first day, and exempt only if
+  that never ends. Otherwise it's temporarily exempt, with the first day that it counts.
 - Every gift is listed, with whether it counts, a true reason if it doesn't, and the month in which it
   leaves the review period.
-- The forecast has every month from the first through the last. Each counts what isn't exempt on its
-  first day and the gifts that count in it, with nothing taken off for a debt. Its band and help follow
-  the means test, and a refusal's reason is true. So he gets no help in a month that starts with an
-  asset over the upper limit that isn't exempt, even if it was exempt before.
+
+**Help**
+- Each forecast has every month from the first through the last.
+- A month's capital is his saved income, what's left of his share of each asset that isn't exempt on its
+  first day, and the gifts that count in it. Nothing is taken off for a debt.
+- The band and the help follow the means test, and a reason for no help is true. So he gets no help in
+  a month that starts with more than the upper limit left of his share of a counted asset, even if that
+  asset was exempt before.
 - His payment and the help add up to the fees, and a band with help always has some.
-- In each month, including the last, what he has less what he owes changes by exactly his income less
-  his costs. Nothing is spent that's exempt on the month's first day. Saved income goes first, then money
-  at hand, then other assets, and last the home.
-- He never ends a month owing money while he has saved income, or anything else that counted on its
-  first day. A month's shortfall is exactly the part of its own costs that his income and counted assets
-  don't cover, and its `owed` is the debt at its end.
+- With the same rules, income and fees, less capital never means less help in a month.
 - The changes of band are exactly the months whose band differs from the one before, each once and in
   order.
-- The facts that need documents are exactly the undocumented ones among: each asset's value and
-  ownership, an acquired date that a rule uses, gifts in the review period, income, fees, the start of
-  care, and what a rule asks of a resident on whose account it exempts the home, now or later, in
-  any of the forecasts.
-- There's a third forecast just when a move is planned, and all of the above holds of it, across the
-  move too. So the move neither gives nor takes a cent. Each month that starts before the move has the
-  same figures, band and exempt assets as in the home care forecast, and leaves him with the same money
-  and debt. Each later one is judged by residential care's rules, with its care periods running from the
-  move. Each month's setting and the month of his arrival are given correctly.
 
-It's also proved that, with the same income and fees, less capital never means less help in a month.
+**His money**
+- Each forecast starts with his shares, nothing more and no debt.
+- In each month, including the last, what he has less what he owes changes by exactly his income less
+  his costs.
+- Nothing is spent that's exempt on the month's first day. Saved income goes first, then savings,
+  investments and compensation, then other assets, and last the home. What's left of an asset keeps its
+  exemptions, as if he had borrowed against it and not sold it.
+- He never ends a month owing money while he has saved income, or anything else that counted on its
+  first day.
+- A month's shortfall is exactly the part of its own costs that his income and counted assets don't
+  cover, and its `owed` is the debt at its end.
 
-For `--latest-gifts N`, the choice of gifts is proved (src/shortlist.stet). The N latest and all that
-are inside the review period are chosen, and no others, in the order entered. Each gift is either
-chosen or left out, and never both.
+**Documents**
+- The facts that need documents are exactly the undocumented ones among these: each asset's value, who
+  owns a joint asset, an acquired date that a rule uses, gifts in the review period, income, fees, and
+  the start of care that has started. They also include what a rule asks of a resident, if it exempts
+  the home on that person's account, now or later, in any of the forecasts.
 
-Otherwise the proofs stop at the `Estimate`. These are only tested:
+**A planned move**
+- There's a third forecast just when a move is planned. All of the above holds of it, so the move
+  neither gives nor takes a cent.
+- Each month that starts before the move has the same figures, band and exempt assets as in the home
+  care forecast, and leaves him with the same money and debt.
+- Every other month is judged by residential care's rules and fees. Its exemptions cover no day before
+  the move, and their `after_care_starts` periods run from the move.
+- Each month's setting and his first month in residential care are given correctly.
+
+**`--latest-gifts N`** (src/shortlist.stet)
+- The N latest gifts and all that are inside the review period are chosen, and no others, in the order
+  entered. Each gift is either chosen or left out, and never both.
+
+These are only tested:
 
 | What | How |
 |-|-|
-| Who gets an odd cent, the order of spending within a group, the causes of a change of band and those at the move, and the rule and resident that are named beside an exemption | Against a slow model on generated families (src/model.tests), which also checks the shares, classifications, months and changes a second way |
+| Who gets an odd cent, the order of spending within a group, the causes of a change of band and those at the move, and the rule, resident and dates that are given for each exemption | Against a slow model on generated families (src/model.tests), which also checks the shares, classifications, months and changes a second way |
 | That a move leaves the other two forecasts exactly as they were | On generated families (src/moves.tests), and against examples/report.txt |
 | That the printed report says what the estimate does, including its lines on debt and its warnings | By reading it back on generated families (src/printed.tests), and against examples/report.txt |
 | That the shortened GIFTS table prints the chosen gifts, that its line gives the number and total of the rest, and that nothing else in the report changes | On generated families (src/printed.tests), and by examples |
 | Reading the files, the message for a refusal, exit codes, and that care_funding.stet passes its calls on, with or without the move | By examples |
 
-Overflow, indexes and a few internal assumptions are checked at run time, where a failure would stop
-the program. No test has made one fail.
+Overflow, indexes and a few internal assumptions are checked at run time. A failure there would stop
+the program with no estimate, and the proofs don't rule that out. No test has made one fail.
