@@ -52,3 +52,49 @@ examples/rules.json, and examples/family.json with the change that's given.
     `"26,000"` are refused.
 
 NOTES.md already asks whether `--latest-gifts N` may list more than N gifts.
+
+## 2027-01-07, a second review, at 7cf2f4b
+
+**No bug found.** The code is the same as above, so I looked where that review didn't.
+
+### What I tried
+- The list of documents, the words under `Why`, and each exemption's rule, resident and dates. 3,000 random
+  families and rules went through the built command, against a new model that judges one day at a time.
+  1,941 had a move. All 18,487 forecast rows and 20,739 requests for documents agreed.
+- Every field of both example files left out, or given a null, an empty value, a wrong type or a number
+  out of range, in 3,116 runs. None that's required could be left out, and nothing invalid was accepted.
+- 8,000 runs that mixed the years 0000 and 9999 with extreme periods, ages, parts, tariffs and amounts.
+  3,372 gave a report, the rest were refused with a reason, and none panicked. I didn't check their figures.
+- 18 odd command lines, and generated rules and families saved as JSON by a caller and read back.
+- Large families and long forecasts together. 1,000 assets and 5,000 gifts over 100 years took 0.2 s and
+  141 MB. 200 assets through 9999-12 took 4 s and 2.7 GB, which no real family would ask for.
+
+### For the owner to decide
+As above, none of these breaks a stated rule, and each uses the example files with the change that's given.
+
+11. **The summary can promise help that goes once the papers are found.** He has no gifts, and his only
+    asset is an undocumented account of 40,000, with 97 parts his and 1 for each of three children. It's
+    taken as equal, so the summary says "maximum help in 2027-01". With the papers that the report asks
+    for, home care help starts in 2028-07. ASSETS notes the presumption, but nothing says that help rests on it.
+12. **A gift in the first month is easily counted twice.** The only gift is 20,000 to Ben on 2027-01-20,
+    and savings are entered as the 26,000 that he had on the 1st. Both count, and home care help starts in
+    2030-03. With 6,000 entered, it's 2028-05. NOTES.md says to take the gift off, but README.md doesn't.
+13. **One day can move a whole month's help.** He has only the home, no gifts, and only Cara at home. If she
+    was born on 1967-04-01, residential help never stops, though the home counts for six days. If on
+    1967-04-02, it counts for seven, he loses all of April's 3,430.00, and he's told to sell or borrow against it.
+14. **An impossible date for a resident is accepted.** If Eli, born in 2010, has `moves_out` 2003-09-01, his
+    exemption vanishes without a word, and residential help starts in 2029-06, not 2027-08. If Cara was
+    born on 1876-02-03, the home is exempt, and the stop in 2028-09 goes. The report shows neither date.
+15. **The summary doesn't warn of what lies past the last month.** With `--through 2028-08`, it ends on
+    maximum help in residential care, a month before help stops. With a move mistyped as 2092-03-15, "With
+    the move" gives home care's figures, and doesn't say that the move was never reached.
+16. **Two facts that decide the answer need no papers.** For a gift of 100,000 on 2026-10-12 that's excused
+    as a partner's, only "a record of the transfer" is asked for, and no proof of the relation. Giving Eli a
+    `moves_out` of 2028-01-15 ends his exemption early, and leaves the list as it was.
+17. **`Why` doesn't say which gift dropped out.** Add gifts of 300 to Ben on 2022-10-20 and 2025-10-12. The
+    row for 2027-11 says "the gift to Ben has left the review period" twice, while a gift to Ben still counts.
+18. **A count of months reads like a delay.** With no assets, and Ben's gift at 50,000, the report says "In
+    10 months, his income and counted assets don't cover his costs." He's short at once, as it goes on to say.
+19. **The library returns exemptions that cover no day.** With a move on 2029-03-15, the home's `grounds`
+    include "Child at home" for Cara, from 2029-03-15 until 1994-02-03. The report leaves those out, and a
+    caller has to know to do so with `is_live`.
