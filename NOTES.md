@@ -1,12 +1,9 @@
 # Notes
 
-## Open questions about the spec
-- Should `--latest-gifts N` ever leave out a gift that's inside the review period? Its ticket asks for the N latest gifts, but SPEC.md and rule 3 say that such a gift is always shown, and the ticket doesn't mention that. So the rule is kept: if more than N gifts are inside the review period, the table lists all of those, and has more than N rows. With the example family, `--latest-gifts 1` lists Ben's counted 8,000 as well as Eli's 200.
-
 ## Rules that must always hold
 1. Only Dad's share of a joint asset counts, and all the shares add up to its value, to the cent.
 2. An asset is called exempt only if it stays exempt. If its exemption ends, we're told the month.
-3. A gift inside the review period is always shown, even if it doesn't count.
+3. A gift inside the review period is always shown, even if it doesn't count, and even with `--latest-gifts`.
 4. When an exemption ends, the forecast counts the asset again, even if that takes his help away.
 5. We're never told that he gets help while what counts is over the limit, or refused help that the rules give.
 6. The forecast neither loses nor invents money: each month, what he has less what he owes changes by exactly his income less his costs. It never spends an asset while it's exempt, even on a debt.
