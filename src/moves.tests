@@ -263,7 +263,7 @@ fn without(text: Str, first: Str, next: Str) -> Text {
 test "the rest of the example's report stays as it is" {
   family = example_moving()
   text = report.text(county(), family, forecast_for(family))
-  expect without(without(text, "With the move", "Each month"), "WITH THE MOVE", "FACTS THAT")
+  expect without(without(text, "With the move", "His share of"), "WITH THE MOVE", "FACTS THAT")
     == example_report
 }
 

@@ -1,0 +1,59 @@
+// What the summary has to say, for a family that reads no further.
+import json
+import ./estimate
+import ./family { Asset, Family }
+import ./report
+import ./rules { Rules }
+import ./samples { month }
+import ./shares { CoOwner, HisParts, Joint, Parts }
+
+const example_rules: Str = embed "../examples/rules.json"
+const example_family: Str = embed "../examples/family.json"
+
+fn example() -> Family { json.decode_strict<Family>(example_family) }
+
+// Returns the lines between the heading and "Each month is judged…".
+fn summary(family: Family, through: Str = "2046-12") -> List<Text> {
+  rules = json.decode_strict<Rules>(example_rules)
+  text = report.text(rules, family, estimate.of(rules, family, month(through)))
+  lines = text.split_text("\n\n").map(section => section.lines().map(row => "{row}"))[1]
+  expect lines[0] == "SUMMARY" and lines[lines.size - 1].starts_with("Each month is judged")
+  copy lines[1..lines.size - 1]
+}
+
+fn owned(his_parts: HisParts, ann: Parts, ben: Parts, cara: Parts) -> Joint {
+  Joint {
+    his_parts,
+    co_owners: [
+      CoOwner { name: "Ann", parts: ann },
+      CoOwner { name: "Ben", parts: ben },
+      CoOwner { name: "Cara", parts: cara },
+    ],
+  }
+}
+
+fn with_only_account(joint: Joint) -> Family {
+  account = Asset { name: "Account", kind: :savings, value: 40_000, joint }
+  Family { ..example(), assets: [account], gifts: [] }
+}
+
+test "the summary warns that papers would raise his share" {
+  lines = summary(with_only_account(owned(97, 1, 1, 1)))
+  expect lines.filter(row => not row.starts_with(" ")) == [
+    "In home care: maximum help in 2027-01.",
+    "In residential care: maximum help in 2027-01.",
+    "His share of Account is taken as 10,000.00 until documented. With papers it's 38,800.00, so help may come later or be less.",
+  ]
+  expect lines[lines.size - 1].starts_with("His share")
+}
+
+test "the summary says nothing of a share that papers wouldn't change" {
+  joint = each(Joint { ..owned(97, 1, 1, 1), documented: true }, owned(2, 1, 2, 3))
+  expect not summary(with_only_account(joint)).any(row => row.contains("His share"))
+}
+
+test "his share with papers is given even for the largest parts" {
+  most = Int.max_value()
+  expect summary(with_only_account(owned(most, most, 1, 1)))
+    .any(row => row.contains("With papers it's 20,000.00"))
+}
