@@ -106,6 +106,30 @@ fn debt(months: [Month]) -> List<Text> {
   [start, "When the forecast ends, he still owes {money(owed)}."]
 }
 
+// The estimate that the family would get once it had the papers for who owns each asset.
+fn with_papers(world: World) -> Estimate {
+  var family = world.family()
+  for edit asset in family.assets {
+    if edit asset.joint is some(joint) { joint.documented = true }
+  }
+
+  two_years(world.rules(), family)
+}
+
+fn Printed.changed_shares(self, documented: Estimate) -> List<Text> {
+  var lines = List<Text>()
+  for at, stake in @found.stakes {
+    (now, later) = (stake.shares.his, documented.stakes[at].shares.his)
+    start = "His share of {@asset(at)} is taken as {money(now)} until documented. With papers it's {money(later)}"
+    if later > now { lines.push("{start}, so help may come later or be less.") }
+    if later < now {
+      lines.push("{start}, so help may come sooner, and the rest isn't his to spend.")
+    }
+  }
+
+  lines
+}
+
 test "the summary gives the months in which help starts and stops, and any debt" (world: World) {
   printed = Printed(world)
   lines = printed.paragraphs[1]
@@ -115,7 +139,13 @@ test "the summary gives the months in which help starts and stops, and any debt"
     expected += summary("With the move on {printed.move()}", outlook.months)
   }
 
-  expect lines[1..lines.size - 1] == expected
+  expect lines[1..lines.size - 1] == expected + printed.changed_shares(with_papers(world))
+}
+
+test "papers change no forecast unless the summary says that they may" (world: World) {
+  printed = Printed(world)
+  is_warned = printed.paragraphs[1].any(row => row.contains("With papers"))
+  expect is_warned == (outlooks(with_papers(world)) != outlooks(printed.found))
 }
 
 test "each asset is printed with every owner's share" (world: World) {
