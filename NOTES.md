@@ -13,6 +13,7 @@
 10. A planned move changes neither of the other two forecasts.
 11. Each gift is either in the GIFTS table or in the number and total of the line under it, and never in both.
 12. `--latest-gifts` changes nothing outside the GIFTS section.
+13. The summary always says when papers would change his share of an asset, even by a cent.
 
 ## Other rules
 - Each setting is forecast by itself, as if he were in it from the first month on. A planned move adds a third forecast, in which he's in home care before its date and in residential care from it.

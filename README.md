@@ -103,6 +103,16 @@ A month isn't divided. It takes its means test, exemptions, fees and living cost
 he's in on its first day. So a move later in a month is first charged in the next, and the forecast
 leaves out what the days in between would really cost.
 
+## Shares that are taken as equal
+
+The rules may divide an asset equally until its ownership is documented, and the forecasts then use the
+equal share. After them, the summary has a line for each asset where papers would change his share, in
+the ASSETS table's order:
+
+    His share of Joint account is taken as 6,000.00 until documented. With papers it's 3,000.00, so help may come sooner, and the rest isn't his to spend.
+
+To see the forecasts with that share, add `"documented": true` to the asset's `joint`.
+
 ## When he can't pay
 
 What he can't pay, he owes, and he pays it as soon as he has spare income or an asset that counts. That

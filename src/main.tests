@@ -105,7 +105,7 @@ test "the report warns that a home he drew on is exempt again only if he borrowe
 
 test "a name can't forge a line or drive the terminal" with scenarios {
   with_examples(() => {
-    name = each("Arthur", "Family home", "Ben", "Eli", "Work pension")
+    name = each("Arthur", "Family home", "Joint account", "Ben", "Eli", "Work pension")
     output = with_family(name, `x\nforged\u001b`).stdout
     expect output.contains("x\u{fffd}forged\u{fffd}") and not output.contains("\nforged")
   })

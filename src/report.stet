@@ -38,7 +38,25 @@ fn summary_section(found: Estimate) -> Text {
     + forecast_report.summary(found.home_care)
     + forecast_report.summary(found.residential_care)
     + (found.with_move.map(outlook => forecast_report.summary(outlook)) else "")
+    + found.stakes.filter_map(stake => share_warning(stake)).join("")
     + "Each month is judged on its first day, so a change may really come during the month before.\n"
+}
+
+// Returns none unless the papers for the asset's ownership would change his share of it.
+fn share_warning(stake: Stake) -> Text? {
+  stated = try stake.asset.joint
+  presumed = stake.shares.his
+  documented = stated.divide(stake.asset.value).his
+  if documented == presumed { return none }
+
+  effect = if documented > presumed {
+    "help may come later or be less"
+  } else {
+    "help may come sooner, and the rest isn't his to spend"
+  }
+
+  now = "His share of {stake.asset.name} is taken as {amount(presumed)} until documented."
+  line("{now} With papers it's {amount(documented)}, so {effect}.")
 }
 
 fn assets_section(stakes: [Stake]) -> Text {
