@@ -1,7 +1,7 @@
 // What the summary has to say, for a family that reads no further.
 import json
 import ./estimate
-import ./family { Asset, Family }
+import ./family { Asset, Family, Income }
 import ./report
 import ./rules { Rules }
 import ./samples { month }
@@ -56,4 +56,44 @@ test "his share with papers is given even for the largest parts" {
   most = Int.max_value()
   expect summary(with_only_account(owned(most, most, 1, 1)))
     .any(row => row.contains("With papers it's 20,000.00"))
+}
+
+// The means test ignores his earnings, so he saves them, and his capital hovers at the limit.
+fn hovering() -> Family {
+  var family = Family { ..example(), gifts: [] }
+  family.assets = [family.assets[0], Asset { name: "Savings", kind: :savings, value: 23_000 }]
+  family.income[1] = Income { name: "Earnings", kind: :earnings, monthly: 1100 }
+  family
+}
+
+// Returns the line that follows each "It starts or stops…".
+fn after_more_turns(lines: [Text]) -> List<Text> {
+  var found = List<Text>()
+  for at, row in lines {
+    if row.starts_with("  It starts or stops") { found.push(lines[at + 1]) }
+  }
+
+  found
+}
+
+test "the summary gives the longest stop, and the earliest of those that tie" {
+  lines = summary(hovering())
+  expect lines.has("  It starts or stops 94 more times.")
+  expect after_more_turns(lines) == [
+    "  The longest stop begins in 2027-02, and lasts 3 months.",
+    "  The longest stop begins in 2028-09, and lasts 29 months.",
+  ]
+}
+
+test "only the part of a stop that's inside the forecast is counted" {
+  expect after_more_turns(summary(hovering(), "2029-12")).last()
+    == "  The longest stop begins in 2028-09, and lasts until the forecast ends."
+  expect after_more_turns(summary(hovering(), "2028-06")).last()
+    == "  The longest stop begins in 2027-02, and lasts 1 month."
+}
+
+test "a summary that lists every turn doesn't single out a stop" {
+  lines = summary(hovering(), "2027-08")
+  expect lines.count(row => row.starts_with("  Help ")) == 2 * 4
+  expect not lines.any(row => row.contains("longest stop"))
 }
