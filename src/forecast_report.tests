@@ -36,6 +36,7 @@ test "help that keeps starting and stopping is summed up" {
     "Help STOPS in 2027-04.",
     "Help starts in 2027-05.",
     "It starts or stops 7 more times.",
+    "The longest stop begins in 2027-02, and lasts 1 month.",
     "When the forecast ends in 2027-12, he gets no help, as his capital is over the limit.",
   ]
 }

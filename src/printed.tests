@@ -1,12 +1,14 @@
 // Reads the printed report back, and checks that it says what the estimate does. These tests use
 // none of the report's own helpers, and find the changes of band from the months.
-import ./changes { Cause }
+import ./changes { Cause, Change }
 import ./documents { Fact }
 import ./estimate { Estimate, Outlook }
 import ./family { Family }
 import ./forecast { Month }
-import ./money { Money }
+import ./forecast_report
+import ./money { Amount, Money }
 import ./report
+import ./samples { month, plain_family, plain_rules }
 import ./shortlist { GiftCount }
 import ./worlds { World, outlooks, two_years }
 
@@ -81,10 +83,27 @@ fn summary(title: Str, months: [Month]) -> List<Text> {
 
   if turns == 5 { lines.push("It starts or stops 1 more time.") }
   if turns > 5 { lines.push("It starts or stops {turns - 4} more times.") }
+  if turns > 4 { lines.push(longest_stop(months)) }
   last = months[months.size - 1]
   outcome = refusal(last).map(why => "no help, as {why}") else words(last.funding.band.name)
   lines.push("When the forecast ends in {last.month}, he gets {outcome}.")
   lines + debt(months)
+}
+
+// Tries each length from the greatest down, and each start from the earliest.
+fn longest_stop(months: [Month]) -> Text {
+  for length in reverse 1..months.size {
+    for start in 1..=months.size - length {
+      end = start + length
+      if months[start - 1].funding.help == 0 { continue }
+      if months[start..end].any(row => row.funding.help > 0) { continue }
+      opening = "The longest stop begins in {months[start].month}, and lasts"
+      if end == months.size { return "{opening} until the forecast ends." }
+      return if length == 1 { "{opening} 1 month." } else { "{opening} {length} months." }
+    }
+  }
+
+  panic("help never stops")
 }
 
 fn debt(months: [Month]) -> List<Text> {
@@ -140,6 +159,31 @@ test "the summary gives the months in which help starts and stops, and any debt"
   }
 
   expect lines[1..lines.size - 1] == expected + printed.changed_shares(with_papers(world))
+}
+
+// A forecast for home care, in which he gets help in just the months whose bits are set. Maximum
+// and partial help take turns, so that the band also changes while help goes on.
+fn with_help_in(bits: Int, take outlook: Outlook) -> Outlook {
+  means_test = plain_rules().home_care.means_test
+  for at in 0..outlook.months.size {
+    capital: Amount = if (bits >> at) % 2 == 0 { 30_000 } else if at % 2 == 0 { 15_000 } else { 0 }
+    outlook.months[at].funding = means_test.funding(capital, 0, 1000)
+    to = outlook.months[at].funding.band
+    if outlook.months.get(at - 1)?.funding.band is some(from) and from != to {
+      outlook.changes.push(Change { at, from, to, causes: [] })
+    }
+  }
+
+  outlook
+}
+
+test "however help comes and goes in a year, the summary gives its longest stop" {
+  steady = estimate.of(plain_rules(), plain_family(), month("2027-12")).home_care
+  for bits in 0..1 << 12 {
+    outlook = with_help_in(bits, steady)
+    expect forecast_report.summary(outlook).lines().map(row => with_bars(row))
+      == summary("In home care", outlook.months)
+  }
 }
 
 test "papers change no forecast unless the summary says that they may" (world: World) {
