@@ -14,6 +14,7 @@
 11. Each gift is either in the GIFTS table or in the number and total of the line under it, and never in both.
 12. `--latest-gifts` changes nothing outside the GIFTS section.
 13. The summary always says when papers would change his share of an asset, even by a cent.
+14. If help ever stops, the summary gives the month in which its longest stop begins.
 
 ## Other rules
 - Each setting is forecast by itself, as if he were in it from the first month on. A planned move adds a third forecast, in which he's in home care before its date and in residential care from it.
@@ -39,6 +40,7 @@
 - `--latest-gifts N` lists the N latest gifts by date, and any other that's inside the first month's review period. Of two with the same date, the one entered later is the later. The rows stay in the order entered, and the columns fit the rows that are listed.
 - In the `--monthly` tables, every amount is aligned on the right.
 - The summary gives the first four months in which help starts or stops, and counts the rest. Each forecast's table has them all.
+- The longest stop gets its own line only after such a count. A stop is a whole run of months without help that follows a month with help. Only its months inside the forecast count, and in a tie the earliest is given.
 - That table gives the reason beside each self-funded row, and has a new row when only the reason changes.
 - Rules aren't read if a `lived_in_by` could match nobody: it has no relations, or no age fits it.
 - These are refused: a forecast that ends before its first month; a second home; a co-owner with the parent's name; two co-owners of one asset with the same name; a gift, birth, acquisition or start of care after the first month; a missing `acquired` date that a rule needs; and amounts that could add up to more than about 92 thousand trillion. That covers what he could owe, which is taken as every month's full fees and living costs, less his income.

@@ -21,6 +21,8 @@ The first report is in [examples/report.txt](examples/report.txt), and its summa
       Help STOPS in 2028-09.
       Help starts in 2030-07.
 
+If help starts or stops more than four times, the summary counts the rest, and then gives the longest stop.
+
 The forecast runs for 20 years, or `--through` a month that you choose. `--monthly` lists every month,
 with the part of its costs that he can't pay (`Shortfall`) and his debt at its end (`Owed`).
 The exit code is 1 if a file can't be used, 2 for a wrong command line, and 3 if output was lost.

@@ -30,6 +30,7 @@ pub fn summary(outlook: Outlook) -> Text {
     sentences.push(
       "It starts or stops {(turns.size - turns_in_summary).with_noun("more time", "more times")}."
     )
+    sentences.push(longest_stop_sentence(outlook.months))
   }
 
   if last.funding.refusal is some(refusal) {
@@ -42,6 +43,33 @@ pub fn summary(outlook: Outlook) -> Text {
 
   sentences.append(debt_sentences(outlook.months))
   line(sentences[0]) + sentences[1..].map(sentence => line("  {sentence}")).join("")
+}
+
+// A whole run of months without help that follows a month with help.
+data Stop {
+  start: Size,  // the position of its first month in the forecast
+  length: Size,
+}
+
+// Returns the earliest of those that tie, or none if help never stops.
+fn longest_stop(months: [Month]) -> Stop? {
+  var longest: Stop? = none, last_helped: Size? = none
+  for at, row in months {
+    if row.funding.help > 0 {
+      last_helped = at
+    } else if last_helped is some(before) and at - before > (longest?.length else 0) {
+      longest = Stop { start: before + 1, length: at - before }
+    }
+  }
+
+  longest
+}
+
+fn longest_stop_sentence(months: [Month]) -> Text {
+  stop = longest_stop(months) else panic("every second turn is a stop")
+  reaches_end = stop.start + stop.length == months.size
+  duration = if reaches_end { "until the forecast ends" } else { stop.length.with_noun("month") }
+  "The longest stop begins in {months[stop.start].month}, and lasts {duration}."
 }
 
 fn debt_sentences(months: [Month]) -> List<Text> {
