@@ -10,6 +10,7 @@ In residential care: self-funded in 2027-01.
   Help STOPS in 2028-09.
   Help starts in 2030-07.
   When the forecast ends in 2046-12, he gets maximum help.
+  From 2036-03, his help assumes that he borrowed against Family home. If it was sold, help may come later or be less.
 His share of Joint account is taken as 6,000.00 until documented. With papers it's 3,000.00, so help may come sooner, and the rest isn't his to spend.
 Each month is judged on its first day, so a change may really come during the month before.
 

@@ -1,10 +1,10 @@
 // What the summary has to say, for a family that reads no further.
 import json
 import ./estimate
-import ./family { Asset, Family, Income }
+import ./family { Asset, Family, Gift, Income }
 import ./report
 import ./rules { Rules }
-import ./samples { month }
+import ./samples { day, gift, month }
 import ./shares { CoOwner, HisParts, Joint, Parts }
 
 const example_rules: Str = embed "../examples/rules.json"
@@ -12,10 +12,14 @@ const example_family: Str = embed "../examples/family.json"
 
 fn example() -> Family { json.decode_strict<Family>(example_family) }
 
+fn printed(family: Family, through: Str) -> Text {
+  rules = json.decode_strict<Rules>(example_rules)
+  report.text(rules, family, estimate.of(rules, family, month(through)))
+}
+
 // Returns the lines between the heading and "Each month is judged…".
 fn summary(family: Family, through: Str = "2046-12") -> List<Text> {
-  rules = json.decode_strict<Rules>(example_rules)
-  text = report.text(rules, family, estimate.of(rules, family, month(through)))
+  text = printed(family, through)
   lines = text.split_text("\n\n").map(section => section.lines().map(row => "{row}"))[1]
   expect lines[0] == "SUMMARY" and lines[lines.size - 1].starts_with("Each month is judged")
   copy lines[1..lines.size - 1]
@@ -96,4 +100,33 @@ test "a summary that lists every turn doesn't single out a stop" {
   lines = summary(hovering(), "2027-08")
   expect lines.count(row => row.starts_with("  Help ")) == 2 * 4
   expect not lines.any(row => row.contains("longest stop"))
+}
+
+// Cara turns 60 after he has drawn on the home, which makes it exempt again from 2029-07.
+fn with_older_cara() -> Family {
+  var family = example()
+  family.household[0].born = day("1969-06-03")
+  family
+}
+
+fn borrowing_from(start: Str) -> Text {
+  "  From {start}, his help assumes that he borrowed against Family home. If it was sold, help may come later or be less."
+}
+
+test "each forecast's summary says if its help rests on borrowing" {
+  lines = summary(Family { ..with_older_cara(), planned_move: day("2027-03-01") })
+  expect lines.count(row => row.contains("borrowed")) == 2
+  expect lines.join("\n").contains("\n{borrowing_from("2029-07")}\nWith the move on 2027-03-01:")
+  expect lines.join("\n").contains("\n{borrowing_from("2029-07")}\nHis share of Joint account")
+}
+
+test "the line on borrowing waits until he gets help, and comes before the debt" {
+  var family = with_older_cara()
+  family.gifts.push(Gift { ..gift("2026-06-10", 30_000), to: "Ben" })
+  expect summary(family)
+    .join("\n")
+    .contains("\n{borrowing_from("2031-07")}\n  He falls behind in 2027-11")
+  expect not summary(family, "2030-12").any(row => row.contains("borrowed"))
+  expect printed(family, each("2046-12", "2030-12"))
+    .contains("\nFrom 2029-07, Family home is exempt only if he borrowed against it.")
 }
