@@ -8,9 +8,10 @@ import ./forecast { Month }
 import ./forecast_report
 import ./money { Amount, Money }
 import ./report
+import ./rules { Stake }
 import ./samples { month, plain_family, plain_rules }
 import ./shortlist { GiftCount }
-import ./worlds { World, outlooks, two_years }
+import ./worlds { Day, DrawnMove, DrawnRule, Kind, World, outlooks, two_years }
 
 // Each paragraph is a list of lines, in which " | " stands for the space between two columns.
 data Printed { family: Family, found: Estimate, paragraphs: List<List<Text>> }
@@ -70,7 +71,7 @@ fn refusal(row: Month) -> Str? {
   }
 }
 
-fn summary(title: Str, months: [Month]) -> List<Text> {
+fn summary(title: Str, stakes: [Stake], months: [Month]) -> List<Text> {
   var lines: List<Text> = ["{title}: {words(months[0].funding.band.name)} in {months[0].month}."]
   var turns = 0
   for at in 1..months.size {
@@ -87,7 +88,7 @@ fn summary(title: Str, months: [Month]) -> List<Text> {
   last = months[months.size - 1]
   outcome = refusal(last).map(why => "no help, as {why}") else words(last.funding.band.name)
   lines.push("When the forecast ends in {last.month}, he gets {outcome}.")
-  lines + debt(months)
+  lines + borrowing(stakes, months) + debt(months)
 }
 
 // Tries each length from the greatest down, and each start from the earliest.
@@ -104,6 +105,26 @@ fn longest_stop(months: [Month]) -> Text {
   }
 
   panic("help never stops")
+}
+
+// Help rests on a loan if part of something that he'd have to sell is gone, and the rest is exempt.
+fn borrowing(stakes: [Stake], months: [Month]) -> List<Text> {
+  var lines = List<Text>()
+  for at, stake in stakes {
+    if stake.asset.kind is :savings { continue }
+    for row in months {
+      holding = row.wealth.holdings[at]
+      is_exempt = holding.grounds.any(ground => ground.covers(row.month.first_day()))
+      if row.funding.help > 0 and is_exempt and 0 < holding.balance < stake.shares.his {
+        lines.push(
+          "From {row.month}, his help assumes that he borrowed against {stake.asset.name}. If it was sold, help may come later or be less."
+        )
+        break
+      }
+    }
+  }
+
+  lines
 }
 
 fn debt(months: [Month]) -> List<Text> {
@@ -149,16 +170,39 @@ fn Printed.changed_shares(self, documented: Estimate) -> List<Text> {
   lines
 }
 
-test "the summary gives the months in which help starts and stops, and any debt" (world: World) {
+fn check_summary(world: World) {
   printed = Printed(world)
   lines = printed.paragraphs[1]
-  var expected = summary("In home care", printed.found.home_care.months)
-    + summary("In residential care", printed.found.residential_care.months)
+  stakes = printed.found.stakes
+  var expected = summary("In home care", stakes, printed.found.home_care.months)
+    + summary("In residential care", stakes, printed.found.residential_care.months)
   if printed.found.with_move is some(outlook) {
-    expected += summary("With the move on {printed.move()}", outlook.months)
+    expected += summary("With the move on {printed.move()}", stakes, outlook.months)
   }
 
   expect lines[1..lines.size - 1] == expected + printed.changed_shares(with_papers(world))
+}
+
+test "the summary gives the months in which help starts and stops, and any debt" (world: World) {
+  check_summary(world)
+}
+
+// Few worlds exempt an asset after he has drawn on it. In these, his cars and home count until he
+// moves, and are exempt from then on.
+test "the summary names each asset whose loan his help rests on" (drawn: World, move: Day) {
+  var world = World { ..drawn, move: DrawnMove { day: move, is_late: false } }
+  world.residential_care.started = none
+  world.home_care.exemptions = []
+  for kind in [Kind.vehicle, :home] {
+    world.residential_care.exemptions.push(DrawnRule {
+      kind,
+      occupant: none,
+      after_care_starts: none,
+      after_acquiring: none,
+    })
+  }
+
+  check_summary(world)
 }
 
 // A forecast for home care, in which he gets help in just the months whose bits are set. Maximum
@@ -182,7 +226,7 @@ test "however help comes and goes in a year, the summary gives its longest stop"
   for bits in 0..1 << 12 {
     outlook = with_help_in(bits, steady)
     expect forecast_report.summary(outlook).lines().map(row => with_bars(row))
-      == summary("In home care", outlook.months)
+      == summary("In home care", [], outlook.months)
   }
 }
 
