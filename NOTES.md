@@ -15,6 +15,7 @@
 12. `--latest-gifts` changes nothing outside the GIFTS section.
 13. The summary always says when papers would change his share of an asset, even by a cent.
 14. If help ever stops, the summary gives the month in which its longest stop begins.
+15. The summary always says when he gets help while an asset is exempt only because he's taken to have borrowed.
 
 ## Other rules
 - Each setting is forecast by itself, as if he were in it from the first month on. A planned move adds a third forecast, in which he's in home care before its date and in residential care from it.
@@ -36,6 +37,7 @@
 - The means test doesn't subtract the debt, which lowers his capital only once it's paid.
 - Spare income is saved once he owes nothing, and always counts. Income that the means test ignores is still his to spend.
 - What's left of an asset that he has drawn on can become exempt again, as if he had borrowed against it. Directly after its "sell or borrow" line, the report warns of the first later month that begins with it exempt and some of his share left.
+- The summary's lines on borrowing are in the ASSETS table's order, after "When the forecast ends in…" and before any on debt.
 - A resident's papers are asked for only if an exemption rests on them, now or later, in any of the forecasts. The planned date needs none. A gift's are asked for whenever it's in the review period.
 - `--latest-gifts N` lists the N latest gifts by date, and any other that's inside the first month's review period. Of two with the same date, the one entered later is the later. The rows stay in the order entered, and the columns fit the rows that are listed.
 - In the `--monthly` tables, every amount is aligned on the right.

@@ -131,7 +131,10 @@ If the family pays those costs and wants nothing back, help may start later than
 The report says when he'd have to sell or borrow against an asset. The entries can't tell which he'd
 do, so the forecast assumes that he borrows, and what's left of his share can become exempt again. If
 it was really sold, what's left still counts, and help may come later or be less than forecast. The
-report warns of the first month in which an exemption rests on that assumption.
+report warns, under each forecast's table, of the first month in which an asset's exemption rests on that
+assumption. That forecast's summary gives the first such month in which he gets help, if there is one:
+
+    From 2036-03, his help assumes that he borrowed against Family home. If it was sold, help may come later or be less.
 
 ## As a library
 

@@ -60,12 +60,13 @@ fn Outlook.first_help(self) -> read Month {
 
 fn Outlook.unpaid(self, text: Str) -> (Amount, Amount) { (@row(text).shortfall, @row(text).owed) }
 
-fn Outlook.summary_ending(self) -> List<Text> {
-  forecast_report.summary(self).lines().last_items(2).map(row => "{row.trim()}")
+fn Estimate.summary_ending(self, outlook: Outlook) -> List<Text> {
+  forecast_report.summary(@stakes, outlook).lines().last_items(2).map(row => "{row.trim()}")
 }
 
 test "what he couldn't pay comes out of the house once it counts" {
-  outlook = forecast_for(with_house(120_000)).residential_care
+  found = forecast_for(with_house(120_000))
+  outlook = found.residential_care
   expect outlook.unpaid("2027-03") == (290, 290)
   expect outlook.unpaid("2028-08") == (3430, 58_600)
   expect outlook.unpaid("2028-09") == (0, 0)
@@ -76,20 +77,21 @@ test "what he couldn't pay comes out of the house once it counts" {
   helped = outlook.first_help()
   expect helped.month == month("2029-09") and helped.funding.band is :partial_help
   expect helped.counted_assets == 20_240 and helped.funding.he_pays == 1473.92
-  expect outlook.summary_ending() == [
+  expect found.summary_ending(outlook) == [
     "He falls behind in 2027-03, and owes as much as 58,600.00 (in 2028-08).",
     "He has paid it all by the end of 2028-09.",
   ]
 }
 
 test "a house that's too small pays the month's costs, and then part of the debt" {
-  outlook = forecast_for(with_small_house()).residential_care
+  found = forecast_for(with_small_house())
+  outlook = found.residential_care
   expect outlook.row("2028-09").funding.band is :self_funded
   expect outlook.row("2028-09").counted_assets == 60_000
   expect outlook.unpaid("2028-09") == (0, 2030)
   expect outlook.first_help().month == month("2028-10")
   expect outlook.first_help().funding.band is :maximum_help
-  expect outlook.summary_ending() == [
+  expect found.summary_ending(outlook) == [
     "He falls behind in 2027-03, and owes as much as 58,600.00 (in 2028-08).",
     "When the forecast ends, he still owes 2,030.00.",
   ]
@@ -104,7 +106,8 @@ test "a house that the debt used up gets no warning when it's exempt again" {
 }
 
 test "spare income repays the debt before any is saved, and an exempt home never does" {
-  outlook = forecast_for(with_spare_income()).home_care
+  found = forecast_for(with_spare_income())
+  outlook = found.home_care
   months = outlook.months[..10]
   expect months.map(row => row.shortfall) == [590, 590, 590, 0, 0, 0, 0, 0, 0, 0]
   expect months.map(row => row.owed) == [590, 1180, 1770, 1470, 1170, 870, 570, 270, 0, 0]
@@ -112,20 +115,23 @@ test "spare income repays the debt before any is saved, and an exempt home never
   expect outlook.first_help().month == month("2027-04")
   expect outlook.first_help().funding.band is :maximum_help
   expect outlook.closing.holdings[0].balance == 120_000
-  expect outlook.summary_ending() == [
+  expect found.summary_ending(outlook) == [
     "He falls behind in 2027-01, and owes as much as 1,770.00 (in 2027-03).",
     "He has paid it all by the end of 2027-09.",
   ]
-  expect forecast_for(with_spare_income(), "2027-08").home_care.summary_ending()[1]
+
+  shorter = forecast_for(with_spare_income(), "2027-08")
+  expect shorter.summary_ending(shorter.home_care)[1]
     == "When the forecast ends, he still owes 270.00."
 }
 
 test "a debt that he can never pay stays, without interest" {
-  outlook = forecast_for(after_gift("2022-03-15")).residential_care
+  found = forecast_for(after_gift("2022-03-15"))
+  outlook = found.residential_care
   expect outlook.first_help().month == month("2027-04")
   expect outlook.first_help().funding.band is :maximum_help
   expect outlook.months[2..].all(row => row.owed == 10_290)
-  expect outlook.summary_ending() == [
+  expect found.summary_ending(outlook) == [
     "He falls behind in 2027-01, and owes as much as 10,290.00 (in 2027-03).",
     "When the forecast ends, he still owes 10,290.00.",
   ]
@@ -135,9 +141,10 @@ test "if he falls behind twice, the summary runs from the first shortfall to the
   // His award is exempt until 2027-03, and his house until 2028-08.
   var family = with_house(120_000)
   family.assets[0] = Asset { ..asset(:compensation, 20_000), acquired: day("2026-03-01") }
-  outlook = forecast_for(family).residential_care
+  found = forecast_for(family)
+  outlook = found.residential_care
   expect outlook.months[..6].map(row => row.owed) == [3430, 6860, 0, 0, 0, 580]
-  expect outlook.summary_ending() == [
+  expect found.summary_ending(outlook) == [
     "He falls behind in 2027-01, and owes as much as 48,600.00 (in 2028-08).",
     "He has paid it all by the end of 2028-09.",
   ]

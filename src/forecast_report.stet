@@ -1,5 +1,4 @@
 // The parts of the report that describe one forecast.
-import time { YearMonth }
 import unicode { Align }
 import ./bands { Refusal }
 import ./changes { Cause }
@@ -13,8 +12,9 @@ import ./standing { is_exempt }
 // Capital that hovers at the limit can turn help on and off every few months.
 const turns_in_summary = 4
 
-// Gives his band now, the months in which help starts and stops, and what becomes of any debt.
-pub fn summary(outlook: Outlook) -> Text {
+// Gives his band now, the months in which help starts and stops, any borrowing that it rests on,
+// and what becomes of any debt.
+pub fn summary(stakes: [Stake], outlook: Outlook) -> Text {
   first = outlook.months[0]
   last = outlook.months[outlook.months.size - 1]
   title = outlook.move.map(date => "With the move on {date}") else "In {outlook.setting.title}"
@@ -41,6 +41,7 @@ pub fn summary(outlook: Outlook) -> Text {
     sentences.push("When the forecast ends in {last.month}, he gets {last.funding.band.title}.")
   }
 
+  sentences.append(borrowing_sentences(stakes, outlook.months))
   sentences.append(debt_sentences(outlook.months))
   line(sentences[0]) + sentences[1..].map(sentence => line("  {sentence}")).join("")
 }
@@ -70,6 +71,28 @@ fn longest_stop_sentence(months: [Month]) -> Text {
   reaches_end = stop.start + stop.length == months.size
   duration = if reaches_end { "until the forecast ends" } else { stop.length.with_noun("month") }
   "The longest stop begins in {months[stop.start].month}, and lasts {duration}."
+}
+
+fn borrowing_sentences(stakes: [Stake], months: [Month]) -> List<Text> {
+  var sentences = List<Text>()
+  for at, stake in stakes {
+    first =
+      months.first_where(row => row.funding.help > 0 and assumes_loan(row, at, stake)) else continue
+    warning = "From {first.month}, his help assumes that he borrowed against {stake.asset.name}."
+    sentences.push("{warning} If it was sold, help may come later or be less.")
+  }
+
+  sentences
+}
+
+// Says whether the month begins with the asset exempt only if he borrowed against it: he has drawn
+// on it, and some is left. The entries can't tell whether he sold or borrowed, and the forecast
+// assumes that he borrowed. `at` is the stake's position.
+fn assumes_loan(row: Month, at: Size, stake: Stake) -> Bool {
+  if stake.asset.kind.liquidity is :at_hand { return false }
+
+  holding = row.wealth.holdings[at]
+  0 < holding.balance < stake.shares.his and is_exempt(holding.grounds, row.month.first_day())
 }
 
 fn debt_sentences(months: [Month]) -> List<Text> {
@@ -156,22 +179,13 @@ fn sales(stakes: [Stake], outlook: Outlook) -> Text {
     row = outlook.months.last_where(each => each.wealth.holdings[at].balance == stake.shares.his)
       else panic("the first month starts with his whole share")
     warnings.add(line("From {row.month}, he'd have to sell or borrow against {stake.asset.name}."))
-    if exempt_again(outlook.months, at, row.month) is some(again) {
-      warning = "From {again}, {stake.asset.name} is exempt only if he borrowed against it."
+    if outlook.months.first_where(each => assumes_loan(each, at, stake)) is some(again) {
+      warning = "From {again.month}, {stake.asset.name} is exempt only if he borrowed against it."
       warnings.add(line("{warning} If it was sold, what's left still counts."))
     }
   }
 
   warnings
-}
-
-// Returns the first month after the sale that begins with the asset exempt and some of it left. The
-// entries can't tell whether he sold or borrowed, and the forecast assumes that he borrowed.
-fn exempt_again(months: [Month], at: Size, sale: YearMonth) -> YearMonth? {
-  months.first_where(row => {
-    holding = row.wealth.holdings[at]
-    row.month > sale and holding.balance > 0 and is_exempt(holding.grounds, row.month.first_day())
-  })?.month
 }
 
 fn shortfalls(months: [Month]) -> Text {

@@ -12,7 +12,8 @@ fn home_care_summary(rules: Rules, savings: Amount, pension: Amount) -> List<Tex
     income: [Income { name: "Pension", kind: :pension, monthly: pension }],
   }
 
-  summary(estimate.of(rules, family, month("2027-12")).home_care).lines().map(row => "{row.trim()}")
+  found = estimate.of(rules, family, month("2027-12"))
+  summary(found.stakes, found.home_care).lines().map(row => "{row.trim()}")
 }
 
 test "the summary says when income, and not capital, rules him out" {

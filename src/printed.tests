@@ -225,7 +225,7 @@ test "however help comes and goes in a year, the summary gives its longest stop"
   steady = estimate.of(plain_rules(), plain_family(), month("2027-12")).home_care
   for bits in 0..1 << 12 {
     outlook = with_help_in(bits, steady)
-    expect forecast_report.summary(outlook).lines().map(row => with_bars(row))
+    expect forecast_report.summary([], outlook).lines().map(row => with_bars(row))
       == summary("In home care", [], outlook.months)
   }
 }

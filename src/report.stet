@@ -35,9 +35,9 @@ pub fn text(
 
 fn summary_section(found: Estimate) -> Text {
   "SUMMARY\n"
-    + forecast_report.summary(found.home_care)
-    + forecast_report.summary(found.residential_care)
-    + (found.with_move.map(outlook => forecast_report.summary(outlook)) else "")
+    + forecast_report.summary(found.stakes, found.home_care)
+    + forecast_report.summary(found.stakes, found.residential_care)
+    + (found.with_move.map(outlook => forecast_report.summary(found.stakes, outlook)) else "")
     + found.stakes.filter_map(stake => share_warning(stake)).join("")
     + "Each month is judged on its first day, so a change may really come during the month before.\n"
 }
