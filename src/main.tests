@@ -129,6 +129,33 @@ test "mistakes in the family's file are refused" with scenarios {
   })
 }
 
+fn with_eli_leaving(date: Str) -> CommandResult {
+  with_family(`"2010-08-14"`, `"2010-08-14", "moves_out": "` + date + `"`)
+}
+
+test "a resident can't move out before being born" with scenarios {
+  with_examples(() => {
+    for date in ["2003-09-01", "2010-08-13"] {
+      expect with_eli_leaving(date)
+        == refusal("Eli moves out on {date}, which is before being born on 2010-08-14")
+    }
+
+    expect with_eli_leaving("2010-08-14").exit_code == 0
+  })
+}
+
+test "a resident can't have been born more than 120 years ago" with scenarios {
+  with_examples(() => {
+    for date in ["1876-02-03", "1906-12-31"] {
+      expect with_family("1976-02-03", date) == refusal(
+        "the birth of Cara is dated {date}, which is more than 120 years before first_month"
+      )
+    }
+
+    expect with_family("1976-02-03", "1907-01-01").exit_code == 0
+  })
+}
+
 // Runs the command with 60,000 in savings, of which he and two co-owners have a part each.
 fn with_co_owners(first: Str, second: Str) -> CommandResult {
   owners = `[{"name": "` + first + `", "parts": 1}, {"name": "` + second + `", "parts": 1}]`
