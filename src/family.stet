@@ -150,12 +150,20 @@ spec fn are_distinct(owners: [CoOwner]) -> Bool {
   }
 }
 
+// Says that the resident was born no more than 120 years before the first month's first day, and
+// doesn't move out before being born.
+spec fn Family.is_possible(self, resident: Resident) -> Bool {
+  born = resident.born
+  (born.year + 120, born.month) >= (@first_month.year, @first_month.month)
+    and if resident.moves_out is some(date) { born <= date }
+}
+
 pub spec fn Family.has_mistake(self) -> Bool {
   @assets.count(asset => asset.kind is :home) > 1
     or @assets.any(asset => @shares_with_himself(asset) or @is_future(asset.acquired))
     or @assets.any(asset => asset.joint is some(joint) and not are_distinct(joint.co_owners))
     or @gifts.any(gift => @is_future(gift.date))
-    or @household.any(resident => @is_future(resident.born))
+    or @household.any(resident => @is_future(resident.born) or not @is_possible(resident))
     or @is_future(@home_care.started)
     or @is_future(@residential_care.started)
 }
