@@ -45,7 +45,7 @@
 - The longest stop gets its own line only after such a count. A stop is a whole run of months without help that follows a month with help. Only its months inside the forecast count, and in a tie the earliest is given.
 - That table gives the reason beside each self-funded row, and has a new row when only the reason changes.
 - Rules aren't read if a `lived_in_by` could match nobody: it has no relations, or no age fits it.
-- These are refused: a forecast that ends before its first month; a second home; a co-owner with the parent's name; two co-owners of one asset with the same name; a gift, birth, acquisition or start of care after the first month; a missing `acquired` date that a rule needs; and amounts that could add up to more than about 92 thousand trillion. That covers what he could owe, which is taken as every month's full fees and living costs, less his income.
+- These are refused: a forecast that ends before its first month; a second home; a co-owner with the parent's name; two co-owners of one asset with the same name; a gift, birth, acquisition or start of care after the first month; a birth more than 120 years before the first month's first day; a `moves_out` before that resident's birth; a missing `acquired` date that a rule needs; and amounts that could add up to more than about 92 thousand trillion. That covers what he could owe, which is taken as every month's full fees and living costs, less his income.
 - Two names are the same if they differ only in case, in spaces at either end, or in how an accent was typed. One person may co-own several assets.
 - A planned move is refused if it's on or before the first month's first day, if it's before home care started, or if residential care has started. It may be on the day that home care started, or after the last month.
 - At the move, home care's exemptions end if they haven't already. Residential care's begin no earlier, and their `after_care_starts` periods run from its date. Gifts, ages and `after_acquiring` periods keep their dates.

@@ -64,6 +64,9 @@ monthly (multiply a weekly one by 52/12). A `?` marks what may be left out. Unkn
 
 Add `"documented": true` to any of these once you have its papers.
 
+A resident's `moves_out` can't be before their `born`, and `born` can't be more than 120 years before the
+first month's first day. A mistyped date that's still possible can't be noticed, so check each one.
+
 - Kinds of asset: savings, investments, compensation, pension_fund, life_insurance, funeral_plan,
   vehicle, belongings, business, other_property, other, home.
 - Kinds of income: pension, earnings, rent, benefit, disability_benefit, other.

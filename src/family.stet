@@ -51,6 +51,8 @@ pub data Gift { to: Text, relation: Relation, date: Date, value: Amount, documen
 
 pub data Income { name: Text, kind: IncomeKind, monthly: Amount, documented: Bool = false }
 
+const max_age = 120
+
 // Someone other than the parent who lives in his home.
 pub data Resident {
   name: Text,
@@ -91,6 +93,8 @@ pub type Mistake =
   | own_co_owner(asset: Text)
   | repeated_co_owner(asset: Text, name: Text)
   | in_the_future(what: Text, date: Date)
+  | born_too_long_ago(name: Text, born: Date)
+  | moves_out_before_birth(name: Text, moves_out: Date, born: Date)
 
 Mistake is Shown {
   fn text(self) -> Text {
@@ -99,11 +103,15 @@ Mistake is Shown {
       :own_co_owner(asset) => "he's listed as a co-owner of {asset}, but his share is his_parts"
       :repeated_co_owner(asset, name) => "{name} is listed twice as a co-owner of {asset}"
       :in_the_future(what, date) => "{what} is dated {date}, which is after first_month"
+      :born_too_long_ago(name, born) =>
+        "the birth of {name} is dated {born}, which is more than {max_age} years before first_month"
+      :moves_out_before_birth(name, moves_out, born) =>
+        "{name} moves out on {moves_out}, which is before being born on {born}"
     }
   }
 }
 
-// These aren't Mistakes, since a new case there would break a caller that names them all.
+// These aren't Mistakes, so that a caller who forecasts no move needn't handle them.
 pub type BadMove =
   | too_early(date: Date)
   | before_home_care(date: Date, started: Date)
@@ -189,7 +197,7 @@ pub fn Family.check(self) fails Mistake {
   }
 
   for gift in @gifts { @check_past("the gift to {gift.to}", gift.date) }
-  for resident in @household { @check_past("the birth of {resident.name}", resident.born) }
+  for resident in @household { @check_resident(resident) }
   for setting in Setting.all {
     @check_past("the start of {setting.title}", @care_start(setting))
   }
@@ -231,4 +239,17 @@ fn Family.check_past(self, what: Str, date: Date) {
   claim fails == @is_future(date)
 
   if date.year_month() > @first_month { fail Mistake.in_the_future(what, date) }
+}
+
+fn Family.check_resident(self, resident: Resident) {
+  claim fails == (@is_future(resident.born) or not @is_possible(resident))
+
+  @check_past("the birth of {resident.name}", resident.born)
+  if resident.born.year_month().months_until(@first_month) > 12 * max_age {
+    fail Mistake.born_too_long_ago(resident.name, resident.born)
+  }
+
+  if resident.moves_out is some(date) and date < resident.born {
+    fail Mistake.moves_out_before_birth(resident.name, date, resident.born)
+  }
 }

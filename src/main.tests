@@ -278,6 +278,9 @@ test "the command line" with scenarios {
     expect run_command("rules missing") == refusal(`"missing": no such file or folder`)
     expect run_command("rules family --through 2026-12")
       == refusal("the forecast would end before first_month")
-    expect with_family(`"2027-01"`, `"9999-06"`).exit_code == 0
+
+    born_late = example_family.replace("1976-", "9948-").replace("2010-", "9982-")
+    write_file("late", born_late.replace(`"2027-01"`, `"9999-06"`))
+    expect run_command("rules late").exit_code == 0
   })
 }

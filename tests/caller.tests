@@ -29,6 +29,7 @@ fn explain(rules: Rules, family: Family, through: YearMonth) -> Text {
     return match e {
       Mistake(:second_home(_) | :own_co_owner(_) | :repeated_co_owner(_, _)) => "assets"
       Mistake(:in_the_future(_, _)) | NoAcquiredDate(_) => "dates"
+      Mistake(:born_too_long_ago(name, _) | :moves_out_before_birth(name, _, _)) => "{name}'s dates"
       Problem(:ends_before_it_starts | :amounts_too_large) => "limits"
     }
   }
@@ -68,6 +69,17 @@ test "a program that names every case and builds its own answers still works" {
     residential_care: found.residential_care,
     undocumented: found.undocumented,
   }
+}
+
+test "the library refuses a resident's impossible dates" {
+  rules = json.decode_strict<Rules>(example_rules)
+  var family = json.decode_strict<Family>(example_family)
+  through = YearMonth { year: 2028, month: 12 }
+  family.household[1].moves_out = Date.parse("2010-08-13")
+  expect explain(rules, family, through) == "Eli's dates"
+
+  family.household[0].born = Date { year: 1906, month: 12, day: 31 }
+  expect explain(rules, family, through) == "Cara's dates"
 }
 
 test "only estimate_with_move refuses a move" {
