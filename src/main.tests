@@ -40,6 +40,35 @@ test "a gift to an excused relation is still shown" with scenarios {
   })
 }
 
+// Returns the requests for gifts' papers, when there's one more gift, to his partner.
+fn requests_with_gift_to_meg(fields: Str) -> List<Text> {
+  with_family("15000 }", `15000 }, {"to": "Meg", "relation": "partner", ` + fields + "}").stdout
+    .lines()
+    .map(row => "{row}")
+    .filter(row => row.starts_with("- The gift"))
+}
+
+const example_gift_requests: List<Text> = [
+  "- The gift to Ben on 2022-10-12 (a record of the transfer)",
+  "- The gift to Eli on 2026-12-25 (a record of the transfer)",
+]
+
+test "a gift that's excused for its relation needs proof of that, even if small" with scenarios {
+  with_examples(() => {
+    request =
+      "- The gift to Meg on 2026-10-12 (a record of the transfer, and proof of how they're related)"
+    expect requests_with_gift_to_meg(`"date": "2026-10-12", "value": ` + each("100000", "200"))
+      == example_gift_requests + [request]
+  })
+}
+
+test "an excused gift needs nothing if it's documented, or too old to review" with scenarios {
+  with_examples(() => {
+    fields = each(`"date": "2026-10-12", "documented": true`, `"date": "2019-10-12"`)
+    expect requests_with_gift_to_meg(fields + `, "value": 100000`) == example_gift_requests
+  })
+}
+
 test "--monthly lists every month" with scenarios {
   with_examples(() => {
     output = run_command("rules family --monthly --through 2027-03").stdout
