@@ -3,7 +3,7 @@
 import ./changes { Cause, Change }
 import ./documents { Fact }
 import ./estimate { Estimate, Outlook }
-import ./family { Family }
+import ./family { Family, Gift }
 import ./forecast { Month }
 import ./forecast_report
 import ./money { Amount, Money }
@@ -473,4 +473,28 @@ test "each fact that needs documents is printed, and names the right thing" (wor
   for at, fact in printed.found.undocumented {
     expect lines[at].starts_with("- {printed.request(fact)}")
   }
+}
+
+fn Printed.asks_for_relation(self, gift: Gift) -> Bool {
+  @paragraphs[@paragraphs.size - 1].has(
+    "- The gift to {gift.to} on {gift.date} (a record of the transfer, and proof of how they're related)"
+  )
+}
+
+test "proof of a relation is asked for just where it excuses an undocumented gift" (world: World) {
+  printed = Printed(world)
+  for each in printed.found.gifts {
+    is_excused = each.gift.relation is :partner and each.treatment is not :before_review_period
+    expect printed.asks_for_relation(each.gift) == (is_excused and not each.gift.documented)
+  }
+}
+
+test "no forecast rests on a recipient's relation that nobody has to prove" (world: World) {
+  printed = Printed(world)
+  var provable = copy printed.family
+  for edit gift in provable.gifts {
+    if not gift.documented and not printed.asks_for_relation(gift) { gift.relation = :unrelated }
+  }
+
+  expect outlooks(two_years(world.rules(), provable)) == outlooks(printed.found)
 }
