@@ -39,6 +39,7 @@
 - What's left of an asset that he has drawn on can become exempt again, as if he had borrowed against it. Directly after its "sell or borrow" line, the report warns of the first later month that begins with it exempt and some of his share left.
 - The summary's lines on borrowing are in the ASSETS table's order, after "When the forecast ends in…" and before any on debt.
 - A resident's papers are asked for only if an exemption rests on them, now or later, in any of the forecasts. The planned date needs none. A gift's are asked for whenever it's in the review period.
+- If the rules excuse a gift for its relation, its line also asks for proof of the relation, even if the gift would be too small to count anyway. In the library that's still one fact, and the gift's treatment is `excused_recipient`.
 - `--latest-gifts N` lists the N latest gifts by date, and any other that's inside the first month's review period. Of two with the same date, the one entered later is the later. The rows stay in the order entered, and the columns fit the rows that are listed.
 - In the `--monthly` tables, every amount is aligned on the right.
 - The summary gives the first four months in which help starts or stops, and counts the rest. Each forecast's table has them all.

@@ -62,7 +62,8 @@ monthly (multiply a weekly one by 52/12). A `?` marks what may be left out. Unkn
 | `household` | `name`, `relation`, `born`, `disabled`?, `carer`? and `moves_out`?, for each other person who lives in his home |
 | `home_care`, `residential_care` | `monthly_fees`, `monthly_living_costs`, and `started`? if he's in that care already |
 
-Add `"documented": true` to any of these once you have its papers.
+Add `"documented": true` to any of these once you have its papers. For a gift that the rules excuse for
+its relation, that covers both the transfer and the relation.
 
 A resident's `moves_out` can't be before their `born`, and `born` can't be more than 120 years before the
 first month's first day. A mistyped date that's still possible can't be noticed, so check each one.

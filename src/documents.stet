@@ -6,7 +6,7 @@ import ./family { Asset, Care, Family, Setting }
 import ./rules { Rules }
 
 // Each number is a position: of an asset among the estimate's stakes, or of a gift, an income or a
-// resident in the family's own list.
+// resident in the family's own list. A gift's fact includes the relation, if that excuses it.
 pub type Fact =
   | asset_value(Size)
   | ownership(Size)

@@ -156,18 +156,18 @@ fn ground_text(family: Family, ground: Ground) -> Text {
 }
 
 fn documents_section(family: Family, found: Estimate) -> Text {
-  lines = found.undocumented.map(fact => line("- {fact_text(family, found.stakes, fact)}"))
+  lines = found.undocumented.map(fact => line("- {fact_text(family, found, fact)}"))
   "FACTS THAT NEED DOCUMENTS\n" + if lines.is_empty() { "None.\n" } else { lines.join("") }
 }
 
-fn fact_text(family: Family, stakes: [Stake], fact: Fact) -> Text {
+fn fact_text(family: Family, found: Estimate, fact: Fact) -> Text {
+  stakes = found.stakes
   people = family.household
   match fact {
     :asset_value(at) => "What {stakes[at].asset.name} is worth (a statement or a valuation)"
     :ownership(at) => "Who owns how much of {stakes[at].asset.name} (deeds, or who paid in what)"
     :acquired_date(at) => "When he acquired {stakes[at].asset.name} (a letter or a statement)"
-    :gift(at) =>
-      "The gift to {family.gifts[at].to} on {family.gifts[at].date} (a record of the transfer)"
+    :gift(at) => gift_request(found.gifts[at])
     :income(at) => "His income from {family.income[at].name} (an award letter or a payslip)"
     :residence(at) => "That {people[at].name} lives in his home, and how they're related"
     :age(at) => "When {people[at].name} was born (a birth certificate or a passport)"
@@ -176,4 +176,10 @@ fn fact_text(family: Family, stakes: [Stake], fact: Fact) -> Text {
     :fees(setting) => "The fees for {setting.title} (a quote or an invoice)"
     :care_start(setting) => "When {setting.title} started (the contract)"
   }
+}
+
+fn gift_request(reviewed: ReviewedGift) -> Text {
+  var papers = "a record of the transfer"
+  if reviewed.treatment is :excused_recipient { papers.add(", and proof of how they're related") }
+  "The gift to {reviewed.gift.to} on {reviewed.gift.date} ({papers})"
 }
