@@ -225,6 +225,10 @@ report are only tested. The claims are on `estimate.of`, and src/promises.stet h
 - The N latest gifts and all that are inside the review period are chosen, and no others, in the order
   entered. Each gift is either chosen or left out, and never both.
 
+**The longest stop** (src/forecast_report.stet)
+- If help ever stops, the stop that's chosen is a real one, none in the forecast is longer, and it's the
+  earliest of any that tie. That the summary prints it is only tested.
+
 These are only tested:
 
 | What | How |
@@ -232,6 +236,7 @@ These are only tested:
 | Who gets an odd cent, the order of spending within a group, the causes of a change of band and those at the move, and the rule, resident and dates that are given for each exemption | Against a slow model on generated families (src/model.tests), which also checks the shares, classifications, months and changes a second way |
 | That a move leaves the other two forecasts exactly as they were | On generated families (src/moves.tests), and against examples/report.txt |
 | That the printed report says what the estimate does, including its lines on debt and its warnings | By reading it back on generated families (src/printed.tests), and against examples/report.txt |
+| That the summary says when papers would change his share, and when help rests on borrowing, and that proof is asked for a relation that excuses a gift | On generated families (src/printed.tests), which are also forecast again with the papers and without the relation, and by examples |
 | That the shortened GIFTS table prints the chosen gifts, that its line gives the number and total of the rest, and that nothing else in the report changes | On generated families (src/printed.tests), and by examples |
 | Reading the files, the message for a refusal, exit codes, and that care_funding.stet passes its calls on, with or without the move | By examples |
 
