@@ -84,6 +84,16 @@ expect_count 1 'Help STOPS in 2030-01'
 expect_count 2 'Help starts in 2036-03'
 expect_count 10000 'First year, starts 2029-01-01, ends 2030-01-01'
 
+# As cars that are taken to be half his, each gets a line in the summary. His 240,000 before the move
+# has used up 1,600 of them, and his living costs part of one more, which is then exempt.
+write_family 10000 1 2029-01-01
+sed 's/"savings"/"vehicle"/' family.json > cars.json
+sed 's/"savings"/"vehicle"/; s/"gifts"/"equal_shares_unless_documented": ["vehicle"], &/' \
+  rules.json > presuming.json
+"$PROGRAM" presuming.json cars.json > out
+expect_count 10000 "^His share of Account is taken as 150.00 until documented. With papers it's 100.00"
+expect_count 1 '^  From 2029-01, his help assumes that he borrowed against Account'
+
 write_family 20 100 6000-06-15
 "$PROGRAM" rules.json family.json --through 9999-12 --monthly > out
 expect_count 1 '^6000-07  maximum help.* he moves to residential care on 6000-06-15$'
