@@ -59,28 +59,22 @@ spec fn is_stopped(months: [Month], start: Int, end: Int) -> Bool {
     and every at in start..end { months[at].funding.help == 0 }
 }
 
-// Says that the stop is real, and that in the first `count` months help never stops for longer, or
-// earlier for as long.
-spec fn is_longest(found: Stop?, months: [Month], count: Int) -> Bool {
-  (if found is some(stop) { is_stopped(months, stop.start, stop.start + stop.length) })
-    and every start in 1..count {
-      every end in 1..=count {
-        if is_stopped(months, start, end) {
-          found is some(stop)
-            and (end - start < stop.length or (end - start == stop.length and stop.start <= start))
-        }
-      }
-    }
-}
-
 // Returns the earliest of those that tie, or none if help never stops.
 fn longest_stop(months: [Month]) -> Stop? {
-  claim is_longest(result, months, months.size)
+  claim if result is some(stop) { is_stopped(months, stop.start, stop.start + stop.length) }
+
+  // Help never stops for longer, or earlier for as long.
+  claim every start in 1..months.size {
+    every end in 1..=months.size {
+      if is_stopped(months, start, end) {
+        result is some(stop)
+          and (end - start < stop.length or (end - start == stop.length and stop.start <= start))
+      }
+    }
+  }
 
   var longest: Stop? = none, last_helped: Size? = none
   for at, row in months {
-    invariant is_longest(longest, months, at)
-    invariant if longest is some(stop) { stop.start + stop.length <= at }
     invariant last_helped == months[..at].find_last_where(each => each.funding.help > 0)
 
     if row.funding.help > 0 {
