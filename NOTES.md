@@ -43,8 +43,8 @@
 - `--latest-gifts N` lists the N latest gifts by date, and any other that's inside the first month's review period. Of two with the same date, the one entered later is the later. The rows stay in the order entered, and the columns fit the rows that are listed.
 - In the `--monthly` tables, every amount is aligned on the right.
 - The summary gives the first four months in which help starts or stops, and counts the rest. Each forecast's table has them all.
-- The longest stop gets its own line only after such a count. A stop is a whole run of months without help that follows a month with help. Only its months inside the forecast count, and in a tie the earliest is given.
 - That table gives the reason beside each self-funded row, and has a new row when only the reason changes.
+- The longest stop gets its own line only after such a count. A stop is a whole run of months without help that follows a month with help. Only its months inside the forecast count, and in a tie the earliest is given.
 - Rules aren't read if a `lived_in_by` could match nobody: it has no relations, or no age fits it.
 - These are refused: a forecast that ends before its first month; a second home; a co-owner with the parent's name; two co-owners of one asset with the same name; a gift, birth, acquisition or start of care after the first month; a birth more than 120 years before the first month's first day; a `moves_out` before that resident's birth; a missing `acquired` date that a rule needs; and amounts that could add up to more than about 92 thousand trillion. That covers what he could owe, which is taken as every month's full fees and living costs, less his income.
 - Two names are the same if they differ only in case, in spaces at either end, or in how an accent was typed. One person may co-own several assets.

@@ -51,6 +51,7 @@ pub data Gift { to: Text, relation: Relation, date: Date, value: Amount, documen
 
 pub data Income { name: Text, kind: IncomeKind, monthly: Amount, documented: Bool = false }
 
+// A resident who would be older than this, in years, has a mistyped date of birth.
 const max_age = 120
 
 // Someone other than the parent who lives in his home.
