@@ -1,30 +1,16 @@
 // Whole forecasts for a parent who can't always pay.
-import json
 import ./estimate { Estimate, Outlook }
-import ./family { Asset, Care, Family, Gift, Income, Resident }
-import ./forecast { Month }
+import ./examples { estimate_for, first_help, pensioner, row_in }
+import ./family { Asset, Family, Gift, Resident }
 import ./forecast_report
 import ./money { Amount }
-import ./rules { Rules }
-import ./samples { asset, day, gift, month, plain_family, resident }
+import ./samples { asset, day, gift, month, resident }
 import ./wealth { Wealth }
 import ./worlds { World, outlooks, two_years }
 
-const example_rules: Str = embed "../examples/rules.json"
-
-fn forecast_for(family: Family, through: Str = "2046-12") -> Estimate {
-  estimate.of(json.decode_strict<Rules>(example_rules), family, month(through))
-}
-
 // A gift of 30,000 keeps him from help for five years from its date.
 fn after_gift(date: Str) -> Family {
-  Family {
-    ..plain_family(),
-    gifts: [Gift { ..gift(date, 30_000), to: "Ben" }],
-    income: [Income { name: "Pension", kind: :pension, monthly: 1500 }],
-    home_care: Care { monthly_fees: 1400, monthly_living_costs: 990 },
-    residential_care: Care { monthly_fees: 4800, monthly_living_costs: 130 },
-  }
+  Family { ..pensioner(), gifts: [Gift { ..gift(date, 30_000), to: "Ben" }] }
 }
 
 // In residential care, the house is exempt until Eli turns 18 in 2028-08.
@@ -50,31 +36,26 @@ fn with_spare_income() -> Family {
   family
 }
 
-fn Outlook.row(self, text: Str) -> read Month {
-  @months.first_where(row => row.month == month(text)) else panic("not in the forecast")
+fn Outlook.unpaid(self, text: Str) -> (Amount, Amount) {
+  row = row_in(self, text)
+  (row.shortfall, row.owed)
 }
-
-fn Outlook.first_help(self) -> read Month {
-  @months.first_where(row => row.funding.help > 0) else panic("he never gets help")
-}
-
-fn Outlook.unpaid(self, text: Str) -> (Amount, Amount) { (@row(text).shortfall, @row(text).owed) }
 
 fn Estimate.summary_ending(self, outlook: Outlook) -> List<Text> {
   forecast_report.summary(@stakes, outlook).lines().last_items(2).map(row => "{row.trim()}")
 }
 
 test "what he couldn't pay comes out of the house once it counts" {
-  found = forecast_for(with_house(120_000))
+  found = estimate_for(with_house(120_000))
   outlook = found.residential_care
   expect outlook.unpaid("2027-03") == (290, 290)
   expect outlook.unpaid("2028-08") == (3430, 58_600)
   expect outlook.unpaid("2028-09") == (0, 0)
-  expect outlook.row("2028-09").funding.band is :self_funded
-  expect outlook.row("2028-09").counted_assets == 120_000
-  expect outlook.row("2028-10").counted_assets == 57_970
+  expect row_in(outlook, "2028-09").funding.band is :self_funded
+  expect row_in(outlook, "2028-09").counted_assets == 120_000
+  expect row_in(outlook, "2028-10").counted_assets == 57_970
 
-  helped = outlook.first_help()
+  helped = first_help(outlook)
   expect helped.month == month("2029-09") and helped.funding.band is :partial_help
   expect helped.counted_assets == 20_240 and helped.funding.he_pays == 1473.92
   expect found.summary_ending(outlook) == [
@@ -84,13 +65,13 @@ test "what he couldn't pay comes out of the house once it counts" {
 }
 
 test "a house that's too small pays the month's costs, and then part of the debt" {
-  found = forecast_for(with_small_house())
+  found = estimate_for(with_small_house())
   outlook = found.residential_care
-  expect outlook.row("2028-09").funding.band is :self_funded
-  expect outlook.row("2028-09").counted_assets == 60_000
+  expect row_in(outlook, "2028-09").funding.band is :self_funded
+  expect row_in(outlook, "2028-09").counted_assets == 60_000
   expect outlook.unpaid("2028-09") == (0, 2030)
-  expect outlook.first_help().month == month("2028-10")
-  expect outlook.first_help().funding.band is :maximum_help
+  expect first_help(outlook).month == month("2028-10")
+  expect first_help(outlook).funding.band is :maximum_help
   expect found.summary_ending(outlook) == [
     "He falls behind in 2027-03, and owes as much as 58,600.00 (in 2028-08).",
     "When the forecast ends, he still owes 2,030.00.",
@@ -99,37 +80,37 @@ test "a house that's too small pays the month's costs, and then part of the debt
 
 test "a house that the debt used up gets no warning when it's exempt again" {
   family = with_small_house()
-  found = forecast_for(family)
+  found = estimate_for(family)
   details = forecast_report.details(family, found.stakes, found.residential_care)
   expect details.contains("From 2028-09, he'd have to sell or borrow against House.")
   expect not details.contains("only if he borrowed")
 }
 
 test "spare income repays the debt before any is saved, and an exempt home never does" {
-  found = forecast_for(with_spare_income())
+  found = estimate_for(with_spare_income())
   outlook = found.home_care
   months = outlook.months[..10]
   expect months.map(row => row.shortfall) == [590, 590, 590, 0, 0, 0, 0, 0, 0, 0]
   expect months.map(row => row.owed) == [590, 1180, 1770, 1470, 1170, 870, 570, 270, 0, 0]
   expect months.map(row => row.counted_assets) == [0, 0, 0, 0, 0, 0, 0, 0, 0, 30]
-  expect outlook.first_help().month == month("2027-04")
-  expect outlook.first_help().funding.band is :maximum_help
+  expect first_help(outlook).month == month("2027-04")
+  expect first_help(outlook).funding.band is :maximum_help
   expect outlook.closing.holdings[0].balance == 120_000
   expect found.summary_ending(outlook) == [
     "He falls behind in 2027-01, and owes as much as 1,770.00 (in 2027-03).",
     "He has paid it all by the end of 2027-09.",
   ]
 
-  shorter = forecast_for(with_spare_income(), "2027-08")
+  shorter = estimate_for(with_spare_income(), through: "2027-08")
   expect shorter.summary_ending(shorter.home_care)[1]
     == "When the forecast ends, he still owes 270.00."
 }
 
 test "a debt that he can never pay stays, without interest" {
-  found = forecast_for(after_gift("2022-03-15"))
+  found = estimate_for(after_gift("2022-03-15"))
   outlook = found.residential_care
-  expect outlook.first_help().month == month("2027-04")
-  expect outlook.first_help().funding.band is :maximum_help
+  expect first_help(outlook).month == month("2027-04")
+  expect first_help(outlook).funding.band is :maximum_help
   expect outlook.months[2..].all(row => row.owed == 10_290)
   expect found.summary_ending(outlook) == [
     "He falls behind in 2027-01, and owes as much as 10,290.00 (in 2027-03).",
@@ -141,7 +122,7 @@ test "if he falls behind twice, the summary runs from the first shortfall to the
   // His award is exempt until 2027-03, and his house until 2028-08.
   var family = with_house(120_000)
   family.assets[0] = Asset { ..asset(:compensation, 20_000), acquired: day("2026-03-01") }
-  found = forecast_for(family)
+  found = estimate_for(family)
   outlook = found.residential_care
   expect outlook.months[..6].map(row => row.owed) == [3430, 6860, 0, 0, 0, 580]
   expect found.summary_ending(outlook) == [

@@ -1,25 +1,22 @@
 // These tests run the real main on a simulated machine.
 import server/scenarios { CommandResult, run_command, write_file }
-
-const example_rules: Str = embed "../examples/rules.json"
-const example_family: Str = embed "../examples/family.json"
-const example_report: Str = embed "../examples/report.txt"
+import ./examples { example_report, family_json, rules_json }
 
 fn with_examples(scene: fn()) {
-  files = [("rules", example_rules.bytes), ("family", example_family.bytes)]
+  files = [("rules", rules_json.bytes), ("family", family_json.bytes)]
   scenarios.run(main, autostart: false, files: files, scene)
 }
 
 // Runs the command with one piece of the example family replaced.
 fn with_family(old_text: Str, new_text: Str, options: Str = "") -> CommandResult {
-  expect example_family.contains(old_text)
-  write_file("edited", example_family.replace(old_text, new_text))
+  expect family_json.contains(old_text)
+  write_file("edited", family_json.replace(old_text, new_text))
   run_command("rules edited {options}")
 }
 
 fn with_rules(old_text: Str, new_text: Str) -> CommandResult {
-  expect example_rules.contains(old_text)
-  write_file("edited", example_rules.replace(old_text, new_text))
+  expect rules_json.contains(old_text)
+  write_file("edited", rules_json.replace(old_text, new_text))
   run_command("edited family")
 }
 
@@ -201,7 +198,7 @@ test "a co-owner who's listed twice is refused, and doesn't shrink his share" wi
 
 // Runs the command with a planned move, and with home care that started on that day.
 fn with_move(date: Str, started: Str = "2026-09-07") -> CommandResult {
-  family = example_family.replace("2026-09-07", started)
+  family = family_json.replace("2026-09-07", started)
   write_file("edited", family.replace(`"parent"`, `"planned_move": "` + date + `", "parent"`))
   run_command("rules edited")
 }
@@ -308,7 +305,7 @@ test "the command line" with scenarios {
     expect run_command("rules family --through 2026-12")
       == refusal("the forecast would end before first_month")
 
-    born_late = example_family.replace("1976-", "9948-").replace("2010-", "9982-")
+    born_late = family_json.replace("1976-", "9948-").replace("2010-", "9982-")
     write_file("late", born_late.replace(`"2027-01"`, `"9999-06"`))
     expect run_command("rules late").exit_code == 0
   })

@@ -1,41 +1,30 @@
 // Whole forecasts for a parent who moves from home care to residential care.
-import json
 import ./changes { Arrival }
 import ./estimate { Estimate, Outlook }
+import ./examples {
+  estimate_for, example_family, example_report, example_rules, pensioner, row_in, usual_end,
+}
 import ./exemptions { Exemption, Occupant }
-import ./family { Asset, Care, Family, Gift, Income, Resident }
+import ./family { Asset, Family, Gift, Resident }
 import ./forecast { Month }
 import ./report
 import ./rules { Rules }
-import ./samples { asset, day, gift, month, plain_family, resident }
+import ./samples { asset, day, gift, month, resident }
 import ./standing { is_exempt }
 import ./worlds { World, two_years }
 
-const example_rules: Str = embed "../examples/rules.json"
-const example_family: Str = embed "../examples/family.json"
-const example_report: Str = embed "../examples/report.txt"
-
-fn county() -> Rules { json.decode_strict<Rules>(example_rules) }
-
-fn forecast_for(family: Family, rules: Rules = county(), through: Str = "2046-12") -> Estimate {
-  estimate.of(rules, family, month(through))
-}
-
-fn with_move(family: Family, rules: Rules = county(), through: Str = "2046-12") -> Outlook {
-  forecast_for(family, rules, through).with_move else panic("the family plans no move")
+fn with_move(family: Family, rules: Rules = example_rules(), through: Str = usual_end) -> Outlook {
+  estimate_for(family, rules, through).with_move else panic("the family plans no move")
 }
 
 // He has savings of 30,000 and a house of 120,000.
 fn moving_on(date: Str) -> Family {
   Family {
-    ..plain_family(),
+    ..pensioner(),
     assets: [
       Asset { ..asset(:savings, 30_000), name: "Savings" },
       Asset { ..asset(:home, 120_000), name: "House" },
     ],
-    income: [Income { name: "Pension", kind: :pension, monthly: 1500 }],
-    home_care: Care { monthly_fees: 1400, monthly_living_costs: 990 },
-    residential_care: Care { monthly_fees: 4800, monthly_living_costs: 130 },
     planned_move: day(date),
   }
 }
@@ -48,26 +37,22 @@ fn after_gift() -> Family {
   family
 }
 
-fn Outlook.row(self, text: Str) -> read Month {
-  @months.first_where(row => row.month == month(text)) else panic("not in the forecast")
-}
-
 fn Outlook.changed_in(self) -> List<Text> { @changes.map(change => "{@months[change.at].month}") }
 
 test "a move later in a month is first charged in the next" {
   outlook = with_move(moving_on("2028-04-10"))
   expect outlook.setting_in(month("2028-04")) == :home_care
-  expect outlook.row("2028-04").funding.he_pays == 644.23
+  expect row_in(outlook, "2028-04").funding.he_pays == 644.23
   expect outlook.setting_in(month("2028-05")) == :residential_care
-  expect outlook.row("2028-05").funding.he_pays == 1499.90
+  expect row_in(outlook, "2028-05").funding.he_pays == 1499.90
   expect outlook.changed_in() == ["2027-09", "2028-08", "2031-07"]
 }
 
 test "a move on the first of a month is charged in it, and one on the second isn't" {
   first = with_move(moving_on("2028-04-01"))
   expect first.setting_in(month("2028-04")) == :residential_care
-  expect first.row("2028-04").counted_assets == 21_871.11
-  expect first.row("2028-04").funding.he_pays == 1504.23
+  expect row_in(first, "2028-04").counted_assets == 21_871.11
+  expect row_in(first, "2028-04").funding.he_pays == 1504.23
   expect first.standings[1] == :temporarily_exempt(day("2028-06-24"))
   expect first.changed_in() == ["2027-09", "2028-07", "2031-06"]
 
@@ -84,15 +69,15 @@ test "the house's status follows the move, even beyond the last month" {
 
 test "his debt carries over, and his gift keeps its date" {
   outlook = with_move(after_gift())
-  expect outlook.row("2027-05").owed == 4450
-  expect outlook.row("2027-06").shortfall == 3430 and outlook.row("2027-06").owed == 7880
+  expect row_in(outlook, "2027-05").owed == 4450
+  expect row_in(outlook, "2027-06").shortfall == 3430 and row_in(outlook, "2027-06").owed == 7880
   expect outlook.standings == [:temporarily_exempt(day("2027-08-24"))]
-  expect outlook.row("2027-10").counted_assets == 101_830
-  expect outlook.row("2028-09").counted_gifts == 30_000
-  expect outlook.row("2028-10").counted_gifts == 0
+  expect row_in(outlook, "2027-10").counted_assets == 101_830
+  expect row_in(outlook, "2028-09").counted_gifts == 30_000
+  expect row_in(outlook, "2028-10").counted_gifts == 0
   expect outlook.changed_in()[0] == "2029-09"
-  expect outlook.row("2029-09").funding.band is :partial_help
-  expect outlook.row("2029-09").counted_assets == 22_940
+  expect row_in(outlook, "2029-09").funding.band is :partial_help
+  expect row_in(outlook, "2029-09").counted_assets == 22_940
 }
 
 test "a move in the calendar's last month is never charged" {
@@ -111,7 +96,7 @@ test "his arrival is found even if the band stays, once the forecast reaches it"
 
 // At the move, the house and an empty policy start to count, the car stops, and a gift drops out.
 fn all_at_once() -> (Family, Rules) {
-  var rules = county(), family = moving_on("2028-04-10")
+  var rules = example_rules(), family = moving_on("2028-04-10")
   rules.home_care.exemptions.push(Exemption { name: "Policy", kind: :life_insurance })
   rules.residential_care.exemptions = [Exemption { name: "Car", kind: :vehicle }]
   family.assets += [asset(:vehicle, 500), asset(:life_insurance, 0)]
@@ -131,8 +116,12 @@ test "the causes at the move are what starts to count, what stops and gifts, but
 // The report's lines about the move, with single spaces between the words, and no headings.
 data Printed { summary: List<Text>, assets: List<Text>, changes: List<Text> }
 
-fn Printed.new(family: Family, rules: Rules = county(), through: Str = "2046-12") -> Printed {
-  parts = report.text(rules, family, forecast_for(family, rules, through))
+fn Printed.new(
+  family: Family,
+  rules: Rules = example_rules(),
+  through: Str = usual_end,
+) -> Printed {
+  parts = report.text(rules, family, estimate_for(family, rules, through))
     .split_text("\n\n")
     .map(part => part.lines().map(row => row.words().list().join(" ")))
   date = family.planned_move else panic("the family plans no move")
@@ -185,7 +174,7 @@ test "the move's row is the first month that starts on or after it" {
 }
 
 test "with no first weeks, the house counts from the move" {
-  var rules = county()
+  var rules = example_rules()
   rules.residential_care.exemptions.retain(rule => rule.name != "First 12 weeks")
   printed = Printed(moving_on("2028-04-10"), rules)
   expect printed.assets[1..]
@@ -225,7 +214,7 @@ test "the move can stop his help by an income limit" {
 }
 
 fn example_moving() -> Family {
-  Family { ..json.decode_strict<Family>(example_family), planned_move: day("2029-03-15") }
+  Family { ..example_family(), planned_move: day("2029-03-15") }
 }
 
 test "each exemption is listed with its days in this forecast, unless it has none" {
@@ -262,13 +251,13 @@ fn without(text: Str, first: Str, next: Str) -> Text {
 
 test "the rest of the example's report stays as it is" {
   family = example_moving()
-  text = report.text(county(), family, forecast_for(family))
+  text = report.text(example_rules(), family, estimate_for(family))
   expect without(without(text, "With the move", "His share of"), "WITH THE MOVE", "FACTS THAT")
     == example_report
 }
 
 test "a resident's papers are asked for if only the move makes them matter" {
-  var rules = county(), family = moving_on("2028-04-10")
+  var rules = example_rules(), family = moving_on("2028-04-10")
   rules.residential_care.exemptions.push(Exemption {
     name: "Relative's first year",
     kind: :home,
@@ -283,9 +272,9 @@ test "a resident's papers are asked for if only the move makes them matter" {
   expect printed.assets.last() == "Relative's first year (Dee), starts 2028-06-01, ends 2029-04-10"
   expect printed.summary[2] == "Help STOPS in 2029-05."
 
-  staying = forecast_for(Family { ..family, planned_move: none }, rules).undocumented
+  staying = estimate_for(Family { ..family, planned_move: none }, rules).undocumented
   expect not staying.has(:residence(0)) and not staying.has(:age(0))
-  expect forecast_for(family, rules).undocumented.filter(fact => not staying.has(fact))
+  expect estimate_for(family, rules).undocumented.filter(fact => not staying.has(fact))
     == [:residence(0), :age(0)]
 }
 

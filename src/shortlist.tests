@@ -1,23 +1,17 @@
 // The GIFTS section as it's printed, for the example family with other gifts.
-import json
-import ./estimate
+import ./examples { estimate_for, example_family, example_rules }
 import ./family { Family, Gift }
 import ./money { Amount }
 import ./report
-import ./rules { Rules }
 import ./samples { gift }
-
-const example_rules: Str = embed "../examples/rules.json"
-const example_family: Str = embed "../examples/family.json"
 
 fn given(to: Str, date: Str, value: Amount) -> Gift { Gift { ..gift(date, value), to } }
 
 // Returns the lines under the section's heading.
 fn printed(gifts: List<Gift>, count: GiftCount) -> List<Text> {
-  rules = json.decode_strict<Rules>(example_rules)
-  family = Family { ..json.decode_strict<Family>(example_family), gifts }
-  found = estimate.of(rules, family, family.first_month)
-  text = report.text(rules, family, found, latest_gifts: count)
+  family = Family { ..example_family(), gifts }
+  found = estimate_for(family, through: "2027-01")
+  text = report.text(example_rules(), family, found, latest_gifts: count)
   section = text.split_text("\n\n").first_where(each => each.starts_with("GIFTS"))
     else panic("every report has the section")
   section.lines()[1..].map(row => "{row}")

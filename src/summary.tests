@@ -1,24 +1,16 @@
 // What the summary has to say, for a family that reads no further.
-import json
-import ./estimate
+import ./examples { estimate_for, example_family, example_rules, usual_end }
 import ./family { Asset, Family, Gift, Income }
 import ./report
-import ./rules { Rules }
-import ./samples { day, gift, month }
+import ./samples { day, gift }
 import ./shares { CoOwner, HisParts, Joint, Parts }
 
-const example_rules: Str = embed "../examples/rules.json"
-const example_family: Str = embed "../examples/family.json"
-
-fn example() -> Family { json.decode_strict<Family>(example_family) }
-
 fn printed(family: Family, through: Str) -> Text {
-  rules = json.decode_strict<Rules>(example_rules)
-  report.text(rules, family, estimate.of(rules, family, month(through)))
+  report.text(example_rules(), family, estimate_for(family, through: through))
 }
 
 // Returns the lines between the heading and "Each month is judged…".
-fn summary(family: Family, through: Str = "2046-12") -> List<Text> {
+fn summary(family: Family, through: Str = usual_end) -> List<Text> {
   text = printed(family, through)
   lines = text.split_text("\n\n").map(section => section.lines().map(row => "{row}"))[1]
   expect lines[0] == "SUMMARY" and lines[lines.size - 1].starts_with("Each month is judged")
@@ -38,7 +30,7 @@ fn owned(his_parts: HisParts, ann: Parts, ben: Parts, cara: Parts) -> Joint {
 
 fn with_only_account(joint: Joint) -> Family {
   account = Asset { name: "Account", kind: :savings, value: 40_000, joint }
-  Family { ..example(), assets: [account], gifts: [] }
+  Family { ..example_family(), assets: [account], gifts: [] }
 }
 
 test "the summary warns that papers would raise his share" {
@@ -64,7 +56,7 @@ test "his share with papers is given even for the largest parts" {
 
 // The means test ignores his earnings, so he saves them, and his capital hovers at the limit.
 fn hovering() -> Family {
-  var family = Family { ..example(), gifts: [] }
+  var family = Family { ..example_family(), gifts: [] }
   family.assets = [family.assets[0], Asset { name: "Savings", kind: :savings, value: 23_000 }]
   family.income[1] = Income { name: "Earnings", kind: :earnings, monthly: 1100 }
   family
@@ -104,7 +96,7 @@ test "a summary that lists every turn doesn't single out a stop" {
 
 // Cara turns 60 after he has drawn on the home, which makes it exempt again from 2029-07.
 fn with_older_cara() -> Family {
-  var family = example()
+  var family = example_family()
   family.household[0].born = day("1969-06-03")
   family
 }

@@ -3,8 +3,13 @@ import care_funding { Cause, Estimate, Family, Mistake, NoAcquiredDate, Problem,
 import json
 import time { Date, YearMonth }
 
-const example_rules: Str = embed "../examples/rules.json"
-const example_family: Str = embed "../examples/family.json"
+// Another program couldn't import the helpers in src/, so this file reads the examples for itself.
+const rules_json: Str = embed "../examples/rules.json"
+const family_json: Str = embed "../examples/family.json"
+
+fn example_rules() -> Rules { json.decode_strict<Rules>(rules_json) }
+
+fn example_family() -> Family { json.decode_strict<Family>(family_json) }
 
 // README.md has this function.
 fn first_month_of_help(rules: Rules, family: Family, through: YearMonth) -> YearMonth? {
@@ -13,8 +18,8 @@ fn first_month_of_help(rules: Rules, family: Family, through: YearMonth) -> Year
 }
 
 test "another program can get an estimate, and tell why one is refused" {
-  rules = json.decode_strict<Rules>(example_rules)
-  family = json.decode_strict<Family>(example_family)
+  rules = example_rules()
+  family = example_family()
   expect first_month_of_help(rules, family, YearMonth { year: 2027, month: 12 })
     == YearMonth { year: 2027, month: 8 }
   expect first_month_of_help(rules, family, YearMonth {
@@ -49,8 +54,8 @@ table place(setting: Setting) -> Str {
 }
 
 test "a program that names every case and builds its own answers still works" {
-  rules = json.decode_strict<Rules>(example_rules)
-  family = json.decode_strict<Family>(example_family)
+  rules = example_rules()
+  family = example_family()
   through = YearMonth { year: 2028, month: 12 }
   expect explain(rules, family, through) == "down at home"
 
@@ -72,8 +77,8 @@ test "a program that names every case and builds its own answers still works" {
 }
 
 test "the library refuses a resident's impossible dates" {
-  rules = json.decode_strict<Rules>(example_rules)
-  var family = json.decode_strict<Family>(example_family)
+  rules = example_rules()
+  var family = example_family()
   through = YearMonth { year: 2028, month: 12 }
   family.household[1].moves_out = Date.parse("2010-08-13")
   expect explain(rules, family, through) == "Eli's dates"
@@ -83,8 +88,8 @@ test "the library refuses a resident's impossible dates" {
 }
 
 test "only estimate_with_move refuses a move" {
-  rules = json.decode_strict<Rules>(example_rules)
-  family = json.decode_strict<Family>(example_family)
+  rules = example_rules()
+  family = example_family()
   moving = Family { ..family, planned_move: Date.parse("2026-12-31") }
   through = YearMonth { year: 2028, month: 12 }
   expect care_funding.estimate(rules, moving, through)
@@ -95,11 +100,8 @@ test "only estimate_with_move refuses a move" {
 }
 
 test "another program can get the forecast with a move, and each month's setting" {
-  rules = json.decode_strict<Rules>(example_rules)
-  family = Family {
-    ..json.decode_strict<Family>(example_family),
-    planned_move: Date.parse("2027-02-10"),
-  }
+  rules = example_rules()
+  family = Family { ..example_family(), planned_move: Date.parse("2027-02-10") }
 
   found = care_funding.estimate_with_move(rules, family, YearMonth { year: 2027, month: 3 })
   outlook = found.with_move else panic("the family plans a move")
