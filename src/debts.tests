@@ -1,10 +1,10 @@
 // Whole forecasts for a parent who can't always pay.
-import ./estimate { Estimate, Outlook }
+import ./estimate { Outlook }
 import ./examples { estimate_for, first_help, pensioner, row_in }
 import ./family { Asset, Family, Gift, Resident }
-import ./forecast_report
 import ./money { Amount }
 import ./samples { asset, day, gift, month, resident }
+import ./sections { sections_for }
 import ./wealth { Wealth }
 import ./worlds { World, outlooks, two_years }
 
@@ -41,13 +41,9 @@ fn Outlook.unpaid(self, text: Str) -> (Amount, Amount) {
   (row.shortfall, row.owed)
 }
 
-fn Estimate.summary_ending(self, outlook: Outlook) -> List<Text> {
-  forecast_report.summary(@stakes, outlook).lines().last_items(2).map(row => "{row.trim()}")
-}
-
 test "what he couldn't pay comes out of the house once it counts" {
-  found = estimate_for(with_house(120_000))
-  outlook = found.residential_care
+  family = with_house(120_000)
+  outlook = estimate_for(family).residential_care
   expect outlook.unpaid("2027-03") == (290, 290)
   expect outlook.unpaid("2028-08") == (3430, 58_600)
   expect outlook.unpaid("2028-09") == (0, 0)
@@ -58,37 +54,35 @@ test "what he couldn't pay comes out of the house once it counts" {
   helped = first_help(outlook)
   expect helped.month == month("2029-09") and helped.funding.band is :partial_help
   expect helped.counted_assets == 20_240 and helped.funding.he_pays == 1473.92
-  expect found.summary_ending(outlook) == [
+  expect sections_for(family).residential_care.summary.last_items(2) == [
     "He falls behind in 2027-03, and owes as much as 58,600.00 (in 2028-08).",
     "He has paid it all by the end of 2028-09.",
   ]
 }
 
 test "a house that's too small pays the month's costs, and then part of the debt" {
-  found = estimate_for(with_small_house())
-  outlook = found.residential_care
+  family = with_small_house()
+  outlook = estimate_for(family).residential_care
   expect row_in(outlook, "2028-09").funding.band is :self_funded
   expect row_in(outlook, "2028-09").counted_assets == 60_000
   expect outlook.unpaid("2028-09") == (0, 2030)
   expect first_help(outlook).month == month("2028-10")
   expect first_help(outlook).funding.band is :maximum_help
-  expect found.summary_ending(outlook) == [
+  expect sections_for(family).residential_care.summary.last_items(2) == [
     "He falls behind in 2027-03, and owes as much as 58,600.00 (in 2028-08).",
     "When the forecast ends, he still owes 2,030.00.",
   ]
 }
 
 test "a house that the debt used up gets no warning when it's exempt again" {
-  family = with_small_house()
-  found = estimate_for(family)
-  details = forecast_report.details(family, found.stakes, found.residential_care)
-  expect details.contains("From 2028-09, he'd have to sell or borrow against House.")
-  expect not details.contains("only if he borrowed")
+  lines = sections_for(with_small_house()).residential_care.changes
+  expect lines.has("From 2028-09, he'd have to sell or borrow against House.")
+  expect not lines.any(row => row.contains("only if he borrowed"))
 }
 
 test "spare income repays the debt before any is saved, and an exempt home never does" {
-  found = estimate_for(with_spare_income())
-  outlook = found.home_care
+  family = with_spare_income()
+  outlook = estimate_for(family).home_care
   months = outlook.months[..10]
   expect months.map(row => row.shortfall) == [590, 590, 590, 0, 0, 0, 0, 0, 0, 0]
   expect months.map(row => row.owed) == [590, 1180, 1770, 1470, 1170, 870, 570, 270, 0, 0]
@@ -96,23 +90,22 @@ test "spare income repays the debt before any is saved, and an exempt home never
   expect first_help(outlook).month == month("2027-04")
   expect first_help(outlook).funding.band is :maximum_help
   expect outlook.closing.holdings[0].balance == 120_000
-  expect found.summary_ending(outlook) == [
+  expect sections_for(family).home_care.summary.last_items(2) == [
     "He falls behind in 2027-01, and owes as much as 1,770.00 (in 2027-03).",
     "He has paid it all by the end of 2027-09.",
   ]
 
-  shorter = estimate_for(with_spare_income(), through: "2027-08")
-  expect shorter.summary_ending(shorter.home_care)[1]
-    == "When the forecast ends, he still owes 270.00."
+  shorter = sections_for(family, through: "2027-08")
+  expect shorter.home_care.summary.last() == "When the forecast ends, he still owes 270.00."
 }
 
 test "a debt that he can never pay stays, without interest" {
-  found = estimate_for(after_gift("2022-03-15"))
-  outlook = found.residential_care
+  family = after_gift("2022-03-15")
+  outlook = estimate_for(family).residential_care
   expect first_help(outlook).month == month("2027-04")
   expect first_help(outlook).funding.band is :maximum_help
   expect outlook.months[2..].all(row => row.owed == 10_290)
-  expect found.summary_ending(outlook) == [
+  expect sections_for(family).residential_care.summary.last_items(2) == [
     "He falls behind in 2027-01, and owes as much as 10,290.00 (in 2027-03).",
     "When the forecast ends, he still owes 10,290.00.",
   ]
@@ -122,10 +115,9 @@ test "if he falls behind twice, the summary runs from the first shortfall to the
   // His award is exempt until 2027-03, and his house until 2028-08.
   var family = with_house(120_000)
   family.assets[0] = Asset { ..asset(:compensation, 20_000), acquired: day("2026-03-01") }
-  found = estimate_for(family)
-  outlook = found.residential_care
+  outlook = estimate_for(family).residential_care
   expect outlook.months[..6].map(row => row.owed) == [3430, 6860, 0, 0, 0, 580]
-  expect found.summary_ending(outlook) == [
+  expect sections_for(family).residential_care.summary.last_items(2) == [
     "He falls behind in 2027-01, and owes as much as 48,600.00 (in 2028-08).",
     "He has paid it all by the end of 2028-09.",
   ]

@@ -1,9 +1,9 @@
 import ./bands { Tariff }
-import ./estimate
 import ./family { Income }
 import ./money { Amount }
 import ./rules { Rules }
-import ./samples { asset, month, plain_family, plain_rules }
+import ./samples { asset, plain_family, plain_rules }
+import ./sections { rows_of, sections_for }
 
 fn home_care_summary(rules: Rules, savings: Amount, pension: Amount) -> List<Text> {
   family = Family {
@@ -12,8 +12,7 @@ fn home_care_summary(rules: Rules, savings: Amount, pension: Amount) -> List<Tex
     income: [Income { name: "Pension", kind: :pension, monthly: pension }],
   }
 
-  found = estimate.of(rules, family, month("2027-12"))
-  summary(found.stakes, found.home_care).lines().map(row => "{row.trim()}")
+  sections_for(family, rules, "2027-12").home_care.summary
 }
 
 test "the summary says when income, and not capital, rules him out" {
@@ -54,23 +53,20 @@ fn home_care_table(savings: Amount, pension: Amount) -> List<Text> {
     income: [Income { name: "Pension", kind: :pension, monthly: pension }],
   }
 
-  found = estimate.of(rules, family, month("2027-03"))
-  details(family, found.stakes, found.home_care)
-    .lines()[1..]
-    .map(row => row.words().list().join(" "))
+  rows_of(sections_for(family, rules, "2027-03").home_care.changes)
 }
 
 test "the table says why help stops while his capital is under the limit" {
   expect home_care_table(19_000, 1100) == [
-    "2027-01 partial help 19,000.00 0.00 900.00 100.00",
-    "2027-02 self-funded 19,200.00 0.00 1,000.00 0.00 he has saved income; his own contribution covers the fees",
+    "2027-01 | partial help | 19,000.00 | 0.00 | 900.00 | 100.00",
+    "2027-02 | self-funded | 19,200.00 | 0.00 | 1,000.00 | 0.00 | he has saved income; his own contribution covers the fees",
   ]
 }
 
 test "the table says why help doesn't start when his capital falls to the limit" {
   expect home_care_table(21_000, 0) == [
-    "2027-01 self-funded 21,000.00 0.00 1,000.00 0.00 his capital is over the limit",
-    "2027-02 self-funded 20,000.00 0.00 1,000.00 0.00 his own contribution covers the fees",
-    "2027-03 partial help 19,000.00 0.00 900.00 100.00 his assets have run down",
+    "2027-01 | self-funded | 21,000.00 | 0.00 | 1,000.00 | 0.00 | his capital is over the limit",
+    "2027-02 | self-funded | 20,000.00 | 0.00 | 1,000.00 | 0.00 | his own contribution covers the fees",
+    "2027-03 | partial help | 19,000.00 | 0.00 | 900.00 | 100.00 | his assets have run down",
   ]
 }

@@ -1,6 +1,7 @@
 // These tests run the real main on a simulated machine.
 import server/scenarios { CommandResult, run_command, write_file }
 import ./examples { example_report, family_json, rules_json }
+import ./sections { cut_report, with_bars }
 
 fn with_examples(scene: fn()) {
   files = [("rules", rules_json.bytes), ("family", family_json.bytes)]
@@ -69,12 +70,10 @@ test "an excused gift needs nothing if it's documented, or too old to review" wi
 test "--monthly lists every month" with scenarios {
   with_examples(() => {
     output = run_command("rules family --monthly --through 2027-03").stdout
-    rows = output.lines()
-      .filter(row => row.starts_with("2027-02"))
-      .map(row => row.words().list().join(" "))
-    expect rows == [
-      "2027-02 self-funded 31,110.00 8,000.00 1,400.00 0.00 0.00 0.00",
-      "2027-02 self-funded 28,570.00 8,000.00 4,800.00 0.00 0.00 0.00",
+    rows = output.lines().filter(row => row.starts_with("2027-02")).map(row => "{row}")
+    expect with_bars(rows) == [
+      "2027-02 | self-funded | 31,110.00 | 8,000.00 | 1,400.00 | 0.00 | 0.00 | 0.00",
+      "2027-02 | self-funded | 28,570.00 | 8,000.00 | 4,800.00 | 0.00 | 0.00 | 0.00",
     ]
   })
 }
@@ -92,10 +91,8 @@ test "--monthly aligns every amount on the right" with scenarios {
 
 test "the example family never owes anything" with scenarios {
   with_examples(() => {
-    output = run_command("rules family --monthly").stdout
-    tables =
-      output.split_text("\n\n").filter(table_text => table_text.contains("Shortfall  Owed\n"))
-    rows = tables.flat_map(table_text => table_text.lines()[1..].map(row => "{row}"))
+    printed = cut_report(run_command("rules family --monthly").stdout, is_monthly: true)
+    rows = printed.home_care.monthly[1..] + printed.residential_care.monthly[1..]
     expect rows.size == 2 * 240 and rows.all(row => row.ends_with(" 0.00"))
   })
 }
@@ -222,11 +219,10 @@ test "a move is refused unless it's from home care, after the first day" with sc
 }
 
 // Returns the report with these lines under the GIFTS heading, in place of those that it has.
-fn with_gift_lines(report_text: Str, lines: Str) -> Text {
-  heading = "GIFTS (reviewed for 60 months before 2027-01)\n"
-  report_text.split_text("\n\n")
-    .map(section => if section.starts_with(heading) { "{heading}{lines}" } else { "{section}" })
-    .join("\n\n")
+fn with_gift_lines(report_text: Str, lines: Str, is_monthly: Bool = false) -> Text {
+  whole = cut_report(report_text, is_monthly)
+  expect whole.gifts_heading == "GIFTS (reviewed for 60 months before 2027-01)"
+  report_text.replace(whole.gifts.join("\n"), lines)
 }
 
 const two_latest_gifts = """
@@ -263,7 +259,7 @@ test "--latest-gifts works with the other options and a planned move" with scena
     whole = with_family(`"parent"`, move, "--through 2031-12 --monthly").stdout
     expect whole.contains("WITH THE MOVE ON 2029-03-15") and whole.contains("2019-06-01  Ann")
     expect with_family(`"parent"`, move, "--through 2031-12 --monthly --latest-gifts 2")
-      == CommandResult { stdout: with_gift_lines(whole, two_latest_gifts) }
+      == CommandResult { stdout: with_gift_lines(whole, two_latest_gifts, is_monthly: true) }
   })
 }
 

@@ -10,6 +10,7 @@ import ./forecast { Month }
 import ./report
 import ./rules { Rules }
 import ./samples { asset, day, gift, month, resident }
+import ./sections { ForecastSection, rows_of, sections_for }
 import ./standing { is_exempt }
 import ./worlds { World, two_years }
 
@@ -113,29 +114,17 @@ test "the causes at the move are what starts to count, what stops and gifts, but
   expect outlook.changes.first_where(change => change.at == arrival.at)?.causes == arrival.causes
 }
 
-// The report's lines about the move, with single spaces between the words, and no headings.
-data Printed { summary: List<Text>, assets: List<Text>, changes: List<Text> }
-
-fn Printed.new(
+fn move_section(
   family: Family,
   rules: Rules = example_rules(),
   through: Str = usual_end,
-) -> Printed {
-  parts = report.text(rules, family, estimate_for(family, rules, through))
-    .split_text("\n\n")
-    .map(part => part.lines().map(row => row.words().list().join(" ")))
-  date = family.planned_move else panic("the family plans no move")
-  expect parts.size == 11 and parts[8][0] == "WITH THE MOVE ON {date}"
-  start = parts[1].find_where(row => row.starts_with("With the move")) else panic("no summary")
-  Printed {
-    summary: parts[1][start..parts[1].size - 1],
-    assets: parts[8][2..],
-    changes: parts[9][1..],
-  }
+) -> ForecastSection {
+  sections_for(family, rules, through).with_move else panic("the family plans no move")
 }
 
 test "the report shows help lost and regained after the move" {
-  printed = Printed(moving_on("2028-04-10"))
+  printed = move_section(moving_on("2028-04-10"))
+  expect printed.heading == "WITH THE MOVE ON 2028-04-10"
   expect printed.summary == [
     "With the move on 2028-04-10: self-funded in 2027-01.",
     "Help starts in 2027-09.",
@@ -143,27 +132,28 @@ test "the report shows help lost and regained after the move" {
     "Help starts in 2031-07.",
     "When the forecast ends in 2046-12, he gets partial help.",
   ]
-  expect printed.assets == [
-    "Savings counted",
-    "House temporarily exempt, counts from 2028-07-03 He lives there, ends 2028-04-10",
+  expect rows_of(printed.standings) == [
+    "Savings | counted",
+    "House | temporarily exempt, counts from 2028-07-03 | He lives there, ends 2028-04-10",
     "First 12 weeks, starts 2028-04-10, ends 2028-07-03",
   ]
-  expect printed.changes == [
-    "2027-01 self-funded 30,000.00 0.00 1,400.00 0.00 his capital is over the limit",
-    "2027-09 partial help 22,880.00 0.00 661.55 738.45 his assets have run down",
-    "2028-05 partial help 21,736.88 0.00 1,499.90 3,300.10 he moves to residential care on 2028-04-10",
-    "2028-08 self-funded 141,351.51 0.00 4,800.00 0.00 House counts from 2028-07-03; his capital is over the limit",
-    "2031-07 partial help 21,301.51 0.00 1,495.57 3,304.43 his assets have run down",
+  expect rows_of(printed.changes) == [
+    "2027-01 | self-funded | 30,000.00 | 0.00 | 1,400.00 | 0.00 | his capital is over the limit",
+    "2027-09 | partial help | 22,880.00 | 0.00 | 661.55 | 738.45 | his assets have run down",
+    "2028-05 | partial help | 21,736.88 | 0.00 | 1,499.90 | 3,300.10 | he moves to residential care on 2028-04-10",
+    "2028-08 | self-funded | 141,351.51 | 0.00 | 4,800.00 | 0.00 | House counts from 2028-07-03; his capital is over the limit",
+    "2031-07 | partial help | 21,301.51 | 0.00 | 1,495.57 | 3,304.43 | his assets have run down",
     "From 2029-02, he'd have to sell or borrow against House.",
   ]
 
-  shorter = Printed(moving_on("2028-04-10"), through: "2028-04")
-  expect shorter.assets == printed.assets and shorter.changes == printed.changes[..2]
+  shorter = move_section(moving_on("2028-04-10"), through: "2028-04")
+  expect rows_of(shorter.standings) == rows_of(printed.standings)
+    and rows_of(shorter.changes) == rows_of(printed.changes)[..2]
 }
 
 test "the move's row is the first month that starts on or after it" {
   date = each("2028-04-01", "2028-04-02", "2027-01-02")
-  rows = Printed(moving_on(date)).changes.filter(row => row.contains("he moves"))
+  rows = rows_of(move_section(moving_on(date)).changes).filter(row => row.contains("he moves"))
   expect rows.map(row => row[..7]) == [
     match date {
       "2028-04-01" => "2028-04"
@@ -176,25 +166,25 @@ test "the move's row is the first month that starts on or after it" {
 test "with no first weeks, the house counts from the move" {
   var rules = example_rules()
   rules.residential_care.exemptions.retain(rule => rule.name != "First 12 weeks")
-  printed = Printed(moving_on("2028-04-10"), rules)
-  expect printed.assets[1..]
-    == ["House temporarily exempt, counts from 2028-04-10 He lives there, ends 2028-04-10"]
-  expect printed.changes[2]
-    == "2028-05 self-funded 141,736.88 0.00 4,800.00 0.00 he moves to residential care on 2028-04-10; House counts from 2028-04-10; his capital is over the limit"
+  printed = move_section(moving_on("2028-04-10"), rules)
+  expect rows_of(printed.standings)[1..]
+    == ["House | temporarily exempt, counts from 2028-04-10 | He lives there, ends 2028-04-10"]
+  expect rows_of(printed.changes)[2]
+    == "2028-05 | self-funded | 141,736.88 | 0.00 | 4,800.00 | 0.00 | he moves to residential care on 2028-04-10; House counts from 2028-04-10; his capital is over the limit"
   expect printed.summary[3] == "Help starts in 2031-04."
 }
 
 test "the move's row gives its causes in order" {
   (family, rules) = all_at_once()
-  expect Printed(family, rules).changes.any(
+  expect rows_of(move_section(family, rules).changes).any(
     row => row.ends_with(
-      " 0.00 he moves to residential care on 2028-04-10; House counts from 2028-04-10; vehicle has become exempt; the gift to Ann has left the review period; his capital is over the limit"
+      " | 0.00 | he moves to residential care on 2028-04-10; House counts from 2028-04-10; vehicle has become exempt; the gift to Ann has left the review period; his capital is over the limit"
     )
   )
 }
 
 test "the summary follows his debt across the move" {
-  expect Printed(after_gift()).summary.last_items(2) == [
+  expect move_section(after_gift()).summary.last_items(2) == [
     "He falls behind in 2027-01, and owes as much as 14,740.00 (in 2027-08).",
     "He has paid it all by the end of 2027-09.",
   ]
@@ -204,12 +194,12 @@ test "the move can stop his help by an income limit" {
   var family = Family { ..moving_on("2027-07-01"), assets: [asset(:savings, 10_000)] }
   family.income[0].monthly = 5200
   family.home_care.monthly_fees = 6000
-  printed = Printed(family)
+  printed = move_section(family)
   expect with_move(family).months[..6].all(row => row.funding.he_pays == 4210)
   expect printed.summary[1] == "Help STOPS in 2027-07."
-  expect printed.changes[..2] == [
-    "2027-01 maximum help 10,000.00 0.00 4,210.00 1,790.00",
-    "2027-07 self-funded 10,000.00 0.00 4,800.00 0.00 he moves to residential care on 2027-07-01; his income is over the limit",
+  expect rows_of(printed.changes)[..2] == [
+    "2027-01 | maximum help | 10,000.00 | 0.00 | 4,210.00 | 1,790.00",
+    "2027-07 | self-funded | 10,000.00 | 0.00 | 4,800.00 | 0.00 | he moves to residential care on 2027-07-01; his income is over the limit",
   ]
 }
 
@@ -218,28 +208,29 @@ fn example_moving() -> Family {
 }
 
 test "each exemption is listed with its days in this forecast, unless it has none" {
-  printed = Printed(example_moving())
-  expect printed.assets[2..] == [
-    "Injury award temporarily exempt, counts from 2027-05-20 First year of an award, ends 2027-05-20",
-    "Funeral plan exempt Prepaid funeral, ends 2029-03-15",
+  printed = move_section(example_moving())
+  expect rows_of(printed.standings)[2..] == [
+    "Injury award | temporarily exempt, counts from 2027-05-20 | First year of an award, ends 2027-05-20",
+    "Funeral plan | exempt | Prepaid funeral, ends 2029-03-15",
     "Prepaid funeral, starts 2029-03-15",
-    "Family home temporarily exempt, counts from 2029-06-07 He lives there, ends 2029-03-15",
+    "Family home | temporarily exempt, counts from 2029-06-07 | He lives there, ends 2029-03-15",
     "First 12 weeks, starts 2029-03-15, ends 2029-06-07",
     "Older relative at home (Cara), starts 2036-02-03",
   ]
 
   starts: List<Text> = [
-    "2027-01 self-funded",
-    "2028-05 partial help",
-    "2029-04 partial help 21,248.83",
-    "2029-07 self-funded 104,218.45",
-    "2031-07 partial help 21,898.45",
-    "2036-03 maximum help",
+    "2027-01 | self-funded",
+    "2028-05 | partial help",
+    "2029-04 | partial help | 21,248.83",
+    "2029-07 | self-funded | 104,218.45",
+    "2031-07 | partial help | 21,898.45",
+    "2036-03 | maximum help",
     "From 2030-01, he'd have to sell or borrow against Family home.",
     "From 2036-03, Family home is exempt only if he borrowed against it.",
   ]
-  expect printed.changes.size == starts.size
-  for at, start in starts { expect printed.changes[at].starts_with(start) }
+  rows = rows_of(printed.changes)
+  expect rows.size == starts.size
+  for at, start in starts { expect rows[at].starts_with(start) }
 }
 
 // Leaves out the text from `first` up to `next`.
@@ -267,9 +258,11 @@ test "a resident's papers are asked for if only the move makes them matter" {
 
   family.household = [Resident { ..resident(:other_relative, "1968-06-01"), name: "Dee" }]
 
-  printed = Printed(family, rules)
-  expect printed.assets[1].starts_with("House temporarily exempt, counts from 2029-04-10")
-  expect printed.assets.last() == "Relative's first year (Dee), starts 2028-06-01, ends 2029-04-10"
+  printed = move_section(family, rules)
+  expect rows_of(printed.standings)[1]
+    .starts_with("House | temporarily exempt, counts from 2029-04-10")
+  expect rows_of(printed.standings).last()
+    == "Relative's first year (Dee), starts 2028-06-01, ends 2029-04-10"
   expect printed.summary[2] == "Help STOPS in 2029-05."
 
   staying = estimate_for(Family { ..family, planned_move: none }, rules).undocumented

@@ -10,39 +10,36 @@ import ./money { Amount, Money }
 import ./report
 import ./rules { Stake }
 import ./samples { month, plain_family, plain_rules }
+import ./sections { ForecastSection, Sections, cut_report, rows_of, with_bars }
 import ./shortlist { GiftCount }
 import ./worlds { Day, DrawnMove, DrawnRule, Kind, World, outlooks, two_years }
 
-// Each paragraph is a list of lines, in which " | " stands for the space between two columns.
-data Printed { family: Family, found: Estimate, paragraphs: List<List<Text>> }
+// A world's report, beside the estimate that it was printed from.
+data Printed { family: Family, found: Estimate, sections: Sections }
 
 fn Printed.new(world: World, latest_gifts: GiftCount? = none) -> Printed {
   rules = world.rules()
   family = world.family()
   found = two_years(rules, family)
-  paragraphs = report.text(rules, family, found, is_monthly: true, latest_gifts: latest_gifts)
-    .split_text("\n\n")
-    .map(paragraph => paragraph.lines().map(row => with_bars(row)))
-  expect paragraphs.size == if family.planned_move is none { 11 } else { 14 }
-  Printed { family, found, paragraphs }
+  text = report.text(rules, family, found, is_monthly: true, latest_gifts: latest_gifts)
+  sections = cut_report(text, is_monthly: true)
+  expect sections.with_move?.heading == family.planned_move.map(date => "WITH THE MOVE ON {date}")
+  Printed { family, found, sections }
 }
 
-fn with_bars(row: Str) -> Text {
-  row.split_text("  ").map(cell => "{cell.trim()}").filter(cell => cell != "").join(" | ")
-}
+fn Printed.forecasts(self) -> List<(Outlook, ForecastSection)> {
+  var pairs: List<(Outlook, ForecastSection)> = [
+    (@found.home_care, @sections.home_care),
+    (@found.residential_care, @sections.residential_care),
+  ]
+  if @found.with_move is some(outlook) {
+    pairs.push((outlook, @sections.with_move else panic("he plans a move")))
+  }
 
-// Returns the position of a forecast's first paragraph, from its place in the report. It has three.
-fn start_of(place: Int) -> Int { 4 + 3 * place }
+  pairs
+}
 
 fn Printed.move(self) -> Text { "{@family.planned_move else panic("he plans no move")}" }
-
-fn Printed.heading(self, place: Int) -> Text {
-  match place {
-    0 => "HOME CARE"
-    1 => "RESIDENTIAL CARE"
-    else => "WITH THE MOVE ON {@move()}"
-  }
-}
 
 fn Printed.asset(self, at: Size) -> Text { @found.stakes[at].asset.name }
 
@@ -172,7 +169,6 @@ fn Printed.changed_shares(self, documented: Estimate) -> List<Text> {
 
 fn check_summary(world: World) {
   printed = Printed(world)
-  lines = printed.paragraphs[1]
   stakes = printed.found.stakes
   var expected = summary("In home care", stakes, printed.found.home_care.months)
     + summary("In residential care", stakes, printed.found.residential_care.months)
@@ -180,7 +176,8 @@ fn check_summary(world: World) {
     expected += summary("With the move on {printed.move()}", stakes, outlook.months)
   }
 
-  expect lines[1..lines.size - 1] == expected + printed.changed_shares(with_papers(world))
+  expect with_bars(printed.sections.summary)
+    == expected + printed.changed_shares(with_papers(world))
 }
 
 test "the summary gives the months in which help starts and stops, and any debt" (world: World) {
@@ -225,14 +222,14 @@ test "however help comes and goes in a year, the summary gives its longest stop"
   steady = estimate.of(plain_rules(), plain_family(), month("2027-12")).home_care
   for bits in 0..1 << 12 {
     outlook = with_help_in(bits, steady)
-    expect forecast_report.summary([], outlook).lines().map(row => with_bars(row))
+    expect forecast_report.summary([], outlook).lines().map(row => "{row.trim()}")
       == summary("In home care", [], outlook.months)
   }
 }
 
 test "papers change no forecast unless the summary says that they may" (world: World) {
   printed = Printed(world)
-  is_warned = printed.paragraphs[1].any(row => row.contains("With papers"))
+  is_warned = printed.sections.summary.any(row => row.contains("With papers"))
   expect is_warned == (outlooks(with_papers(world)) != outlooks(printed.found))
 }
 
@@ -254,7 +251,8 @@ test "each asset is printed with every owner's share" (world: World) {
     "{start} | {others.join(", ")}{note}"
   })
 
-  expect printed.paragraphs[2][1..] == table_of("Asset | Value | His share | Other shares", rows)
+  expect with_bars(printed.sections.assets)
+    == table_of("Asset | Value | His share | Other shares", rows)
 }
 
 test "each gift is printed with whether it counts, and until when" (world: World) {
@@ -271,7 +269,7 @@ test "each gift is printed with whether it counts, and until when" (world: World
     "{each.gift.date} | {each.gift.to} | {money(each.gift.value)} | {treatment}"
   })
 
-  expect printed.paragraphs[3][1..] == table_of("Date | To | Value | Treatment", rows)
+  expect with_bars(printed.sections.gifts) == table_of("Date | To | Value | Treatment", rows)
 }
 
 // Counts the gifts that have a later date than this one, or the same date and a later entry.
@@ -290,11 +288,11 @@ test "a short table has the latest gifts and all in review, and sums up the rest
   family = whole.family
   review_start = family.first_month.first_day().plus_months(-Int(world.rules().gifts.review_months))
     else panic("every drawn review period is within the calendar")
-  var section = copy whole.paragraphs[3][..2]
+  var expected = with_bars(whole.sections.gifts[..1])
   var left_out = 0, total: Money = 0
   for at, gift in family.gifts {
     if gifts_after(family, at) < count or gift.date >= review_start {
-      section.push(whole.paragraphs[3][2 + at])
+      expected.push(rows_of(whole.sections.gifts)[at])
     } else {
       left_out += 1
       total += gift.value
@@ -302,15 +300,16 @@ test "a short table has the latest gifts and all in review, and sums up the rest
   }
 
   if left_out == 1 {
-    section.push("And 1 earlier gift, worth {money(total)} in all.")
+    expected.push("And 1 earlier gift, worth {money(total)} in all.")
   }
 
   if left_out > 1 {
-    section.push("And {left_out} earlier gifts, worth {money(total)} in all.")
+    expected.push("And {left_out} earlier gifts, worth {money(total)} in all.")
   }
 
-  expect Printed(world, count).paragraphs
-    == whole.paragraphs[..3] + [section] + whole.paragraphs[4..]
+  short = Printed(world, count).sections
+  expect with_bars(short.gifts) == expected
+  expect Sections { ..short, gifts: whole.sections.gifts } == whole.sections
 }
 
 // Describes the asset's exemptions that are in force or still to come.
@@ -328,7 +327,7 @@ fn Printed.exemptions(self, outlook: Outlook, at: Size) -> List<Text> {
 
 test "each asset's classification is printed under its own setting" (world: World) {
   printed = Printed(world)
-  for place, outlook in outlooks(printed.found) {
+  for (outlook, section) in printed.forecasts() {
     var rows = List<Text>()
     for at, standing in outlook.standings {
       status = match standing {
@@ -342,9 +341,7 @@ test "each asset's classification is printed under its own setting" (world: Worl
       for more in 1..reasons.size { rows.push(reasons[more]) }
     }
 
-    lines = printed.paragraphs[start_of(place)]
-    expect lines[0] == printed.heading(place)
-    expect lines[1..] == table_of("Asset | Status | Exemptions", rows)
+    expect with_bars(section.standings) == table_of("Asset | Status | Exemptions", rows)
   }
 }
 
@@ -396,7 +393,7 @@ const month_headings = "Month | Band | Counted assets | Counted gifts | He pays 
 
 test "every change of band is printed in its month, and then each warning" (world: World) {
   printed = Printed(world)
-  for place, outlook in outlooks(printed.found) {
+  for (outlook, section) in printed.forecasts() {
     months = outlook.months
     var rows: List<Text> = [
       figures(months[0]) + (refusal(months[0]).map(why => " | {why}") else ""),
@@ -423,15 +420,15 @@ test "every change of band is printed in its month, and then each warning" (worl
       rows.push("{figures(months[at])} | {why.join("; ")}")
     }
 
-    expect printed.paragraphs[start_of(place) + 1]
+    expect with_bars(section.changes)
       == table_of("{month_headings} | Why", rows) + printed.warnings(outlook)
   }
 }
 
 test "the table's latest row gives each month's band, and any reason for no help" (world: World) {
   printed = Printed(world)
-  for place, outlook in outlooks(printed.found) {
-    rows = printed.paragraphs[start_of(place) + 1][1..].filter(row => row.contains(" | "))
+  for (outlook, section) in printed.forecasts() {
+    rows = rows_of(section.changes).filter(row => row.contains(" | "))
     for each in outlook.months {
       latest = rows.last_where(row => row[..7] <= "{each.month}") else panic("no first row")
       expect latest.contains(" | {words(each.funding.band.name)} | ")
@@ -442,10 +439,9 @@ test "the table's latest row gives each month's band, and any reason for no help
 
 test "the monthly table has every month's figures" (world: World) {
   printed = Printed(world)
-  for place, outlook in outlooks(printed.found) {
+  for (outlook, section) in printed.forecasts() {
     rows = outlook.months.map(row => "{figures(row)} | {money(row.shortfall)} | {money(row.owed)}")
-    expect printed.paragraphs[start_of(place) + 2]
-      == table_of("{month_headings} | Shortfall | Owed", rows)
+    expect with_bars(section.monthly) == table_of("{month_headings} | Shortfall | Owed", rows)
   }
 }
 
@@ -468,7 +464,7 @@ fn Printed.request(self, fact: Fact) -> Text {
 
 test "each fact that needs documents is printed, and names the right thing" (world: World) {
   printed = Printed(world)
-  lines = printed.paragraphs[printed.paragraphs.size - 1][1..]
+  lines = printed.sections.documents
   expect lines.size == printed.found.undocumented.size
   for at, fact in printed.found.undocumented {
     expect lines[at].starts_with("- {printed.request(fact)}")
@@ -476,7 +472,7 @@ test "each fact that needs documents is printed, and names the right thing" (wor
 }
 
 fn Printed.asks_for_relation(self, gift: Gift) -> Bool {
-  @paragraphs[@paragraphs.size - 1].has(
+  @sections.documents.has(
     "- The gift to {gift.to} on {gift.date} (a record of the transfer, and proof of how they're related)"
   )
 }

@@ -1,23 +1,17 @@
 // The GIFTS section as it's printed, for the example family with other gifts.
-import ./examples { estimate_for, example_family, example_rules }
+import ./examples { example_family }
 import ./family { Family, Gift }
 import ./money { Amount }
-import ./report
 import ./samples { gift }
+import ./sections { sections_for }
 
 fn given(to: Str, date: Str, value: Amount) -> Gift { Gift { ..gift(date, value), to } }
 
-// Returns the lines under the section's heading.
-fn printed(gifts: List<Gift>, count: GiftCount) -> List<Text> {
-  family = Family { ..example_family(), gifts }
-  found = estimate_for(family, through: "2027-01")
-  text = report.text(example_rules(), family, found, latest_gifts: count)
-  section = text.split_text("\n\n").first_where(each => each.starts_with("GIFTS"))
-    else panic("every report has the section")
-  section.lines()[1..].map(row => "{row}")
+fn gift_lines(gifts: List<Gift>, count: GiftCount) -> List<Text> {
+  sections_for(Family { ..example_family(), gifts }, through: "2027-01", latest_gifts: count).gifts
 }
 
-test "with no gifts, there's nothing to sum up" { expect printed([], 1) == ["None."] }
+test "with no gifts, there's nothing to sum up" { expect gift_lines([], 1) == ["None."] }
 
 test "the latest gifts keep their order, and a tie goes to the one entered later" {
   gifts: List<Gift> = [
@@ -27,20 +21,20 @@ test "the latest gifts keep their order, and a tie goes to the one entered later
     given("Eli", "2020-12-25", 75.50),
     given("Ann", "2016-01-05", 1200),
   ]
-  expect printed(gifts, 2) == [
+  expect gift_lines(gifts, 2) == [
     "Date        To      Value  Treatment",
     "2025-06-10  Ben  4,000.00  counted, and drops out in 2030-07",
     "2020-12-25  Eli     75.50  before the review period",
     "And 3 earlier gifts, worth 1,800.25 in all.",
   ]
-  expect printed(gifts, 3) == [
+  expect gift_lines(gifts, 3) == [
     "Date        To       Value  Treatment",
     "2025-06-10  Ben   4,000.00  counted, and drops out in 2030-07",
     "2020-12-25  Cara    100.25  before the review period",
     "2020-12-25  Eli      75.50  before the review period",
     "And 2 earlier gifts, worth 1,700.00 in all.",
   ]
-  expect printed(gifts, 4) == [
+  expect gift_lines(gifts, 4) == [
     "Date        To       Value  Treatment",
     "2018-03-01  Ann     500.00  before the review period",
     "2025-06-10  Ben   4,000.00  counted, and drops out in 2030-07",
@@ -59,11 +53,11 @@ test "twelve Christmases are shortened, but not to less than the review period" 
     recent.push("{year}-12-25  Eli  100.00  in the review period, but too small to count")
   }
 
-  expect printed(gifts, 6)
+  expect gift_lines(gifts, 6)
     == [heading, "2021-12-25  Eli  100.00  before the review period"]
       + recent
       + ["And 6 earlier gifts, worth 600.00 in all."]
-  expect printed(gifts, each(1..=5))
+  expect gift_lines(gifts, each(1..=5))
     == [heading] + recent + ["And 7 earlier gifts, worth 700.00 in all."]
 }
 
@@ -73,7 +67,7 @@ test "a gift on the review period's first day is listed, and one on the day befo
     given("Ben", "2021-12-31", 0),
     given("Eli", "2027-01-31", 100),
   ]
-  expect printed(gifts, 1) == [
+  expect gift_lines(gifts, 1) == [
     "Date        To    Value  Treatment",
     "2022-01-01  Ann  900.00  in the review period, but the rules excuse gifts to this relation",
     "2027-01-31  Eli  100.00  in the review period, but too small to count",

@@ -1,21 +1,9 @@
 // What the summary has to say, for a family that reads no further.
-import ./examples { estimate_for, example_family, example_rules, usual_end }
+import ./examples { example_family }
 import ./family { Asset, Family, Gift, Income }
-import ./report
 import ./samples { day, gift }
+import ./sections { sections_for }
 import ./shares { CoOwner, HisParts, Joint, Parts }
-
-fn printed(family: Family, through: Str) -> Text {
-  report.text(example_rules(), family, estimate_for(family, through: through))
-}
-
-// Returns the lines between the heading and "Each month is judged…".
-fn summary(family: Family, through: Str = usual_end) -> List<Text> {
-  text = printed(family, through)
-  lines = text.split_text("\n\n").map(section => section.lines().map(row => "{row}"))[1]
-  expect lines[0] == "SUMMARY" and lines[lines.size - 1].starts_with("Each month is judged")
-  copy lines[1..lines.size - 1]
-}
 
 fn owned(his_parts: HisParts, ann: Parts, ben: Parts, cara: Parts) -> Joint {
   Joint {
@@ -34,7 +22,7 @@ fn with_only_account(joint: Joint) -> Family {
 }
 
 test "the summary warns that papers would raise his share" {
-  lines = summary(with_only_account(owned(97, 1, 1, 1)))
+  lines = sections_for(with_only_account(owned(97, 1, 1, 1))).summary
   expect lines.filter(row => not row.starts_with(" ")) == [
     "In home care: maximum help in 2027-01.",
     "In residential care: maximum help in 2027-01.",
@@ -45,12 +33,12 @@ test "the summary warns that papers would raise his share" {
 
 test "the summary says nothing of a share that papers wouldn't change" {
   joint = each(Joint { ..owned(97, 1, 1, 1), documented: true }, owned(2, 1, 2, 3))
-  expect not summary(with_only_account(joint)).any(row => row.contains("His share"))
+  expect not sections_for(with_only_account(joint)).summary.any(row => row.contains("His share"))
 }
 
 test "his share with papers is given even for the largest parts" {
   most = Int.max_value()
-  expect summary(with_only_account(owned(most, most, 1, 1)))
+  expect sections_for(with_only_account(owned(most, most, 1, 1))).summary
     .any(row => row.contains("With papers it's 20,000.00"))
 }
 
@@ -73,7 +61,7 @@ fn after_more_turns(lines: [Text]) -> List<Text> {
 }
 
 test "the summary gives the longest stop, and the earliest of those that tie" {
-  lines = summary(hovering())
+  lines = sections_for(hovering()).summary
   expect lines.has("  It starts or stops 94 more times.")
   expect after_more_turns(lines) == [
     "  The longest stop begins in 2027-02, and lasts 3 months.",
@@ -82,14 +70,14 @@ test "the summary gives the longest stop, and the earliest of those that tie" {
 }
 
 test "only the part of a stop that's inside the forecast is counted" {
-  expect after_more_turns(summary(hovering(), "2029-12")).last()
+  expect after_more_turns(sections_for(hovering(), through: "2029-12").summary).last()
     == "  The longest stop begins in 2028-09, and lasts until the forecast ends."
-  expect after_more_turns(summary(hovering(), "2028-06")).last()
+  expect after_more_turns(sections_for(hovering(), through: "2028-06").summary).last()
     == "  The longest stop begins in 2027-02, and lasts 1 month."
 }
 
 test "a summary that lists every turn doesn't single out a stop" {
-  lines = summary(hovering(), "2027-08")
+  lines = sections_for(hovering(), through: "2027-08").summary
   expect lines.count(row => row.starts_with("  Help ")) == 2 * 4
   expect not lines.any(row => row.contains("longest stop"))
 }
@@ -106,7 +94,7 @@ fn borrowing_from(start: Str) -> Text {
 }
 
 test "each forecast's summary says if its help rests on borrowing" {
-  lines = summary(Family { ..with_older_cara(), planned_move: day("2027-03-01") })
+  lines = sections_for(Family { ..with_older_cara(), planned_move: day("2027-03-01") }).summary
   expect lines.count(row => row.contains("borrowed")) == 2
   expect lines.join("\n").contains("\n{borrowing_from("2029-07")}\nWith the move on 2027-03-01:")
   expect lines.join("\n").contains("\n{borrowing_from("2029-07")}\nHis share of Joint account")
@@ -115,10 +103,11 @@ test "each forecast's summary says if its help rests on borrowing" {
 test "the line on borrowing waits until he gets help, and comes before the debt" {
   var family = with_older_cara()
   family.gifts.push(Gift { ..gift("2026-06-10", 30_000), to: "Ben" })
-  expect summary(family)
+  expect sections_for(family).summary
     .join("\n")
     .contains("\n{borrowing_from("2031-07")}\n  He falls behind in 2027-11")
-  expect not summary(family, "2030-12").any(row => row.contains("borrowed"))
-  expect printed(family, each("2046-12", "2030-12"))
-    .contains("\nFrom 2029-07, Family home is exempt only if he borrowed against it.")
+  expect not sections_for(family, through: "2030-12").summary.any(row => row.contains("borrowed"))
+  expect sections_for(family, through: each("2046-12", "2030-12")).residential_care.changes.any(
+    row => row.starts_with("From 2029-07, Family home is exempt only if he borrowed against it.")
+  )
 }
