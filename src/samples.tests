@@ -2,7 +2,7 @@
 import time { Date, YearMonth }
 import ./bands { MeansTest }
 import ./exemptions { Exemption, Occupant }
-import ./family { Asset, AssetKind, Care, Family, Gift, Relation, Resident }
+import ./family { Asset, AssetKind, Care, Family, Gift, Income, Relation, Resident }
 import ./gifts { GiftRules }
 import ./money { Amount }
 import ./rules { Rules, SettingRules }
@@ -32,6 +32,14 @@ pub fn plain_family() -> Family {
     household: [],
     home_care: Care { monthly_fees: 1000, monthly_living_costs: 0 },
     residential_care: Care { monthly_fees: 4000, monthly_living_costs: 0 },
+  }
+}
+
+pub fn saver(savings: Amount, pension: Amount) -> Family {
+  Family {
+    ..plain_family(),
+    assets: [asset(:savings, savings)],
+    income: [Income { name: "Pension", kind: :pension, monthly: pension }],
   }
 }
 

@@ -1,9 +1,41 @@
 // What the summary has to say, for a family that reads no further.
 import ./examples { example_family }
 import ./family { Asset, Family, Gift, Income }
-import ./samples { day, gift }
+import ./money { Amount }
+import ./rules { Rules }
+import ./samples { day, gift, plain_rules, saver }
 import ./sections { sections_for }
 import ./shares { CoOwner, HisParts, Joint, Parts }
+
+fn home_care_summary(rules: Rules, savings: Amount, pension: Amount) -> List<Text> {
+  sections_for(saver(savings, pension), rules, "2027-12").home_care.summary
+}
+
+test "the summary says when income, and not capital, rules him out" {
+  var rules = plain_rules()
+  expect home_care_summary(rules, 0, 1000) == [
+    "In home care: self-funded in 2027-01.",
+    "When the forecast ends in 2027-12, he gets no help, as his own contribution covers the fees.",
+  ]
+
+  rules.home_care.means_test.income_limit = 500
+  expect home_care_summary(rules, 0, 600)[1].ends_with("as his income is over the limit.")
+}
+
+test "help that keeps starting and stopping is summed up" {
+  var rules = plain_rules()
+  rules.home_care.means_test.income_allowance = 500
+  expect home_care_summary(rules, 20_000, 500) == [
+    "In home care: partial help in 2027-01.",
+    "Help STOPS in 2027-02.",
+    "Help starts in 2027-03.",
+    "Help STOPS in 2027-04.",
+    "Help starts in 2027-05.",
+    "It starts or stops 7 more times.",
+    "The longest stop begins in 2027-02, and lasts 1 month.",
+    "When the forecast ends in 2027-12, he gets no help, as his capital is over the limit.",
+  ]
+}
 
 fn owned(his_parts: HisParts, ann: Parts, ben: Parts, cara: Parts) -> Joint {
   Joint {
