@@ -152,6 +152,13 @@ test "mistakes in the family's file are refused" with scenarios {
   })
 }
 
+test "a point never separates thousands" with scenarios {
+  with_examples(() => {
+    assets = cut_report(with_family("26000", "26.000").stdout).assets
+    expect with_bars(assets).has("Savings | 26.00 | 26.00 | none")
+  })
+}
+
 fn with_eli_leaving(date: Str) -> CommandResult {
   with_family(`"2010-08-14"`, `"2010-08-14", "moves_out": "` + date + `"`)
 }
@@ -215,6 +222,19 @@ test "a move is refused unless it's from home care, after the first day" with sc
     expect with_move("2027-01-02").exit_code == 0
     expect with_move("2027-01-20", started: "2027-01-20").exit_code == 0
     expect with_move("9999-12-31").exit_code == 0
+  })
+}
+
+test "a mistake is reported before a bad move, and that before a bad last month" with scenarios {
+  with_examples(() => {
+    moving = family_json.replace(`"parent"`, `"planned_move": "2026-12-31", "parent"`)
+    write_file("both", moving.replace(`"2010-08-14"`, `"2010-08-14", "moves_out": "2003-09-01"`))
+    expect run_command("rules both --through 2026-12")
+      == refusal("Eli moves out on 2003-09-01, which is before being born on 2010-08-14")
+
+    write_file("moving", moving)
+    expect run_command("rules moving --through 2026-12")
+      == refusal("planned_move is 2026-12-31, which isn't after the first day of first_month")
   })
 }
 

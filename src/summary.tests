@@ -74,6 +74,23 @@ test "his share with papers is given even for the largest parts" {
     .any(row => row.contains("With papers it's 20,000.00"))
 }
 
+test "a share gets its line if papers would change it by a cent, or to nothing" {
+  thirds = Joint {
+    his_parts: 3333,
+    co_owners: [CoOwner { name: "Ann", parts: 3333 }, CoOwner { name: "Ben", parts: 3334 }],
+  }
+
+  all_hers = Joint { his_parts: 0, co_owners: [CoOwner { name: "Cara", parts: 1 }] }
+  assets = [
+    Asset { name: "Bond", kind: :savings, value: 100, joint: thirds },
+    Asset { name: "Signer", kind: :savings, value: 9000, joint: all_hers },
+  ]
+  expect sections_for(Family { ..example_family(), assets, gifts: [] }).summary.last_items(2) == [
+    "His share of Bond is taken as 33.34 until documented. With papers it's 33.33, so help may come sooner, and the rest isn't his to spend.",
+    "His share of Signer is taken as 4,500.00 until documented. With papers it's 0.00, so help may come sooner, and the rest isn't his to spend.",
+  ]
+}
+
 // The means test ignores his earnings, so he saves them, and his capital hovers at the limit.
 fn hovering() -> Family {
   var family = Family { ..example_family(), gifts: [] }

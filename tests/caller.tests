@@ -108,3 +108,25 @@ test "another program can get the forecast with a move, and each month's setting
   expect outlook.months.map(row => outlook.setting_in(row.month))
     == [:home_care, :home_care, :residential_care]
 }
+
+// This stops compiling if `check` can fail with anything but a Mistake.
+fn check_without_move(family: Family) fails Mistake { family.check() }
+
+test "another program can check a family and its move, each by itself" {
+  var family = Family { ..example_family(), planned_move: Date.parse("2026-12-31") }
+  expect check_without_move(family) succeeds
+
+  family.household[1].moves_out = Date.parse("2010-08-13")
+  expect check_without_move(family) fails Mistake.moves_out_before_birth(_, _, _)
+  expect family.check_move() fails care_funding.BadMove.too_early(_)
+}
+
+test "a holding's grounds may cover no day, and is_live tells which matter" {
+  family = Family { ..example_family(), planned_move: Date.parse("2029-03-15") }
+  found = care_funding.estimate_with_move(example_rules(), family, family.first_month)
+  outlook = found.with_move else panic("the family plans a move")
+  home = outlook.closing.holdings.last() else panic("the home is spent last")
+  today = family.first_month.first_day()
+  expect home.grounds.filter(ground => not ground.is_live(today)).map(ground => ground.rule)
+    == ["Child at home", "Child at home"]
+}
