@@ -7,8 +7,8 @@ import ./family { Family }
 import ./forecast { Month }
 import ./layout { amount, columns, line }
 import ./rules { Stake }
-import ./standing { is_exempt }
 import ./stops { longest_stop }
+import ./warnings { assumes_loan }
 
 // Capital that hovers at the limit can turn help on and off every few months.
 const turns_in_summary = 4
@@ -66,16 +66,6 @@ fn borrowing_sentences(stakes: [Stake], months: [Month]) -> List<Text> {
   sentences
 }
 
-// Says whether the month begins with the asset exempt only if he borrowed against it: he has drawn
-// on it, and some is left. The entries can't tell whether he sold or borrowed, and the forecast
-// assumes that he borrowed. `at` is the stake's position.
-fn assumes_loan(row: Month, at: Size, stake: Stake) -> Bool {
-  if stake.asset.kind.liquidity is :at_hand { return false }
-
-  holding = row.wealth.holdings[at]
-  0 < holding.balance < stake.shares.his and is_exempt(holding.grounds, row.month.first_day())
-}
-
 fn debt_sentences(months: [Month]) -> List<Text> {
   behind = months.first_where(row => row.shortfall > 0) else return []
   worst = months.max_by(row => row.owed) else panic("there's a month with a shortfall")
@@ -120,7 +110,9 @@ pub fn details(family: Family, stakes: [Stake], outlook: Outlook) -> Text {
     rows.push(figures(row) + [why.join("; ")])
   }
 
-  month_table(rows, ["Why"], :left) + sales(stakes, outlook) + shortfalls(outlook.months)
+  month_table(rows, ["Why"], :left)
+    + warnings.sales_and_loans(stakes, outlook)
+    + warnings.shortfalls(outlook.months)
 }
 
 pub fn every_month(outlook: Outlook) -> Text {
@@ -148,31 +140,4 @@ fn cause_text(family: Family, stakes: [Stake], cause: Cause) -> Text {
     :gift_left_review(at) => "the gift to {family.gifts[at].to} has left the review period"
     :assets_spent => "his assets have run down"
   }
-}
-
-fn sales(stakes: [Stake], outlook: Outlook) -> Text {
-  var warnings = ""
-  for at, stake in stakes {
-    if stake.asset.kind.liquidity is :at_hand { continue }
-    if outlook.closing.holdings[at].balance == stake.shares.his { continue }
-
-    // The sale comes in the last month that starts with his whole share.
-    row = outlook.months.last_where(each => each.wealth.holdings[at].balance == stake.shares.his)
-      else panic("the first month starts with his whole share")
-    warnings.add(line("From {row.month}, he'd have to sell or borrow against {stake.asset.name}."))
-    if outlook.months.first_where(each => assumes_loan(each, at, stake)) is some(again) {
-      warning = "From {again.month}, {stake.asset.name} is exempt only if he borrowed against it."
-      warnings.add(line("{warning} If it was sold, what's left still counts."))
-    }
-  }
-
-  warnings
-}
-
-fn shortfalls(months: [Month]) -> Text {
-  first = months.first_where(row => row.shortfall > 0) else return ""
-  count = months.count(row => row.shortfall > 0).with_noun("month", "months")
-  line(
-    "In {count}, his income and counted assets don't cover his costs. The first is {first.month}, by {amount(first.shortfall)}."
-  )
 }
