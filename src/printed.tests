@@ -5,13 +5,13 @@ import ./documents { Fact }
 import ./estimate { Estimate, Outlook }
 import ./family { Family, Gift }
 import ./forecast { Month }
-import ./forecast_report
 import ./money { Amount, Money }
 import ./report
 import ./rules { Stake }
 import ./samples { month, plain_family, plain_rules }
 import ./sections { ForecastSection, Sections, cut_report, rows_of, with_bars }
 import ./shortlist { GiftCount }
+import ./summary
 import ./worlds { Day, DrawnMove, DrawnRule, Kind, World, outlooks, two_years }
 
 // A world's report, beside the estimate that it was printed from.
@@ -68,7 +68,7 @@ fn refusal(row: Month) -> Str? {
   }
 }
 
-fn summary(title: Str, stakes: [Stake], months: [Month]) -> List<Text> {
+fn expected_summary(title: Str, stakes: [Stake], months: [Month]) -> List<Text> {
   var lines: List<Text> = ["{title}: {words(months[0].funding.band.name)} in {months[0].month}."]
   var turns = 0
   for at in 1..months.size {
@@ -170,10 +170,10 @@ fn Printed.changed_shares(self, documented: Estimate) -> List<Text> {
 fn check_summary(world: World) {
   printed = Printed(world)
   stakes = printed.found.stakes
-  var expected = summary("In home care", stakes, printed.found.home_care.months)
-    + summary("In residential care", stakes, printed.found.residential_care.months)
+  var expected = expected_summary("In home care", stakes, printed.found.home_care.months)
+    + expected_summary("In residential care", stakes, printed.found.residential_care.months)
   if printed.found.with_move is some(outlook) {
-    expected += summary("With the move on {printed.move()}", stakes, outlook.months)
+    expected += expected_summary("With the move on {printed.move()}", stakes, outlook.months)
   }
 
   expect with_bars(printed.sections.summary)
@@ -222,8 +222,8 @@ test "however help comes and goes in a year, the summary gives its longest stop"
   steady = estimate.of(plain_rules(), plain_family(), month("2027-12")).home_care
   for bits in 0..1 << 12 {
     outlook = with_help_in(bits, steady)
-    expect forecast_report.summary([], outlook).lines().map(row => "{row.trim()}")
-      == summary("In home care", [], outlook.months)
+    expect summary.of_forecast([], outlook).lines().map(row => "{row.trim()}")
+      == expected_summary("In home care", [], outlook.months)
   }
 }
 

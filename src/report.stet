@@ -1,13 +1,13 @@
 // Writes an estimate for the family to read.
 import ./documents { Fact }
-import ./estimate { Estimate, Outlook }
+import ./estimate { Estimate }
 import ./family { Family }
 import ./forecast_report
 import ./gifts { ReviewedGift }
 import ./layout { amount, columns, line }
 import ./rules { Rules, Stake }
 import ./shortlist { GiftCount }
-import ./standing { Ground, Standing }
+import ./summary
 
 // `found` has to be the estimate for these rules and this family.
 pub fn text(
@@ -19,44 +19,18 @@ pub fn text(
 ) -> Text {
   var sections: List<Text> = [
     line("Care funding estimate for {family.parent}") + line("Rules: {rules.name}"),
-    summary_section(found),
+    summary.section(found),
     assets_section(found.stakes),
     gifts_section(rules, family, found.gifts, latest_gifts),
-    setting_section(family, found.stakes, found.home_care, is_monthly),
-    setting_section(family, found.stakes, found.residential_care, is_monthly),
+    forecast_report.section(family, found.stakes, found.home_care, is_monthly),
+    forecast_report.section(family, found.stakes, found.residential_care, is_monthly),
   ]
   if found.with_move is some(outlook) {
-    sections.push(setting_section(family, found.stakes, outlook, is_monthly))
+    sections.push(forecast_report.section(family, found.stakes, outlook, is_monthly))
   }
 
   sections.push(documents_section(family, found))
   sections.join("\n")
-}
-
-fn summary_section(found: Estimate) -> Text {
-  "SUMMARY\n"
-    + forecast_report.summary(found.stakes, found.home_care)
-    + forecast_report.summary(found.stakes, found.residential_care)
-    + (found.with_move.map(outlook => forecast_report.summary(found.stakes, outlook)) else "")
-    + found.stakes.filter_map(stake => share_warning(stake)).join("")
-    + "Each month is judged on its first day, so a change may really come during the month before.\n"
-}
-
-// Returns none unless the papers for the asset's ownership would change his share of it.
-fn share_warning(stake: Stake) -> Text? {
-  stated = try stake.asset.joint
-  presumed = stake.shares.his
-  documented = stated.divide(stake.asset.value).his
-  if documented == presumed { return none }
-
-  effect = if documented > presumed {
-    "help may come later or be less"
-  } else {
-    "help may come sooner, and the rest isn't his to spend"
-  }
-
-  now = "His share of {stake.asset.name} is taken as {amount(presumed)} until documented."
-  line("{now} With papers it's {amount(documented)}, so {effect}.")
 }
 
 fn assets_section(stakes: [Stake]) -> Text {
@@ -110,49 +84,6 @@ fn treatment(reviewed: ReviewedGift) -> Text {
     :excused_recipient => "in the review period, but the rules excuse gifts to this relation"
     :before_review_period => "before the review period"
   }
-}
-
-fn setting_section(family: Family, stakes: [Stake], outlook: Outlook, is_monthly: Bool) -> Text {
-  var parts: List<Text> = [
-    standings(family, stakes, outlook),
-    forecast_report.details(family, stakes, outlook),
-  ]
-  if is_monthly { parts.push(forecast_report.every_month(outlook)) }
-  title = outlook.move.map(date => "with the move on {date}") else outlook.setting.title
-  "{title.upper_ascii()}\n" + parts.join("\n")
-}
-
-fn standings(family: Family, stakes: [Stake], outlook: Outlook) -> Text {
-  var rows = List<List<Text>>()
-  for at, holding in outlook.months[0].wealth.holdings {
-    live = holding.grounds.filter(ground => ground.is_live(family.first_month.first_day()))
-    reasons = live.map(ground => ground_text(family, ground))
-    rows.push(
-      [stakes[at].asset.name, standing_text(outlook.standings[at])] + reasons.first_items(1)
-    )
-    for more in 1..reasons.size { rows.push(["", "", reasons[more]]) }
-  }
-
-  columns(["Asset", "Status", "Exemptions"], rows, [])
-}
-
-fn standing_text(standing: Standing) -> Text {
-  match standing {
-    :counted => "counted"
-    :exempt => "exempt"
-    :temporarily_exempt(day) => "temporarily exempt, counts from {day}"
-  }
-}
-
-fn ground_text(family: Family, ground: Ground) -> Text {
-  var words = ground.rule
-  if ground.resident is some(at) { words.add(" ({family.household[at].name})") }
-  if ground.from is some(day) and day > family.first_month.first_day() {
-    words.add(", starts {day}")
-  }
-
-  if ground.until is some(day) { words.add(", ends {day}") }
-  words
 }
 
 fn documents_section(family: Family, found: Estimate) -> Text {

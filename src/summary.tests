@@ -1,4 +1,4 @@
-// What the summary has to say, for a family that reads no further.
+// Examples of what the summary has to say.
 import ./examples { example_family }
 import ./family { Asset, Family, Gift, Income }
 import ./money { Amount }
