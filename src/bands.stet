@@ -29,6 +29,8 @@ pub type Refusal = capital_over_limit | income_over_limit | contribution_covers_
 
 pub data Funding { band: Band, refusal: Refusal?, he_pays: Amount, help: Amount }
 
+internal fn Funding.is_helped(self) -> Bool { @help > 0 }
+
 // The spec functions count in cents.
 pub spec fn income_cents(test: MeansTest, income: [Income]) -> Int {
   income

@@ -5,6 +5,7 @@ import ./exemptions { Exemption }
 import ./family { Asset, AssetKind, Setting }
 import ./gifts { GiftRules }
 import ./shares { Joint, Shares }
+import ./money
 
 pub data SettingRules { means_test: MeansTest, exemptions: List<Exemption> }
 
@@ -23,6 +24,12 @@ pub data Stake {
   asset: Asset,
   owners: Joint?,  // with the parts that the rules accept, which may not be the stated ones
   shares: Shares,
+}
+
+// Returns what his share would be if the asset's ownership were documented.
+internal fn Stake.documented_share(self) -> money.Amount {
+  stated = @asset.joint else return @shares.his
+  stated.divide(@asset.value).his
 }
 
 pub fn Rules.of_setting(self, setting: Setting) -> read SettingRules {

@@ -32,7 +32,7 @@ pub fn longest_stop(months: [Month]) -> Stop? {
   for at, row in months {
     invariant last_helped == months[..at].find_last_where(each => each.funding.help > 0)
 
-    if row.funding.help > 0 {
+    if row.funding.is_helped() {
       last_helped = at
     } else if last_helped is some(before) and at - before > (longest?.length else 0) {
       longest = Stop { start: before + 1, length: at - before }

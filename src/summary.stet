@@ -22,35 +22,37 @@ pub fn section(found: Estimate) -> Text {
 // Gives his band now, the months in which help starts and stops, any borrowing that it rests on,
 // and what becomes of any debt.
 pub fn of_forecast(stakes: [Stake], outlook: Outlook) -> Text {
-  first = outlook.months[0]
-  last = outlook.months[outlook.months.size - 1]
-  title = title_of(outlook).in_summary
-  var sentences: List<Text> = ["{title}: {first.funding.band.title} in {first.month}."]
+  months = outlook.months
+  first = months[0]
+  var sentences = turn_sentences(outlook)
+  sentences.push(ending_sentence(months[months.size - 1]))
+  sentences.append(borrowing_sentences(stakes, months))
+  sentences.append(debt_sentences(months))
+  line("{title_of(outlook).in_summary}: {first.funding.band.title} in {first.month}.")
+    + sentences.map(sentence => line("  {sentence}")).join("")
+}
 
-  turns = outlook.changes.filter(change => change.from is :self_funded or change.to is :self_funded)
+// A turn is a month in which help starts or stops.
+fn turn_sentences(outlook: Outlook) -> List<Text> {
+  months = outlook.months
+  turns = outlook.changes.filter(
+    change => months[change.at].funding.is_helped() != months[change.at - 1].funding.is_helped()
+  )
+  var sentences = List<Text>()
   for turn in turns.first_items(turns_in_summary) {
-    verb = if turn.to is :self_funded { "STOPS" } else { "starts" }
-    sentences.push("Help {verb} in {outlook.months[turn.at].month}.")
+    row = months[turn.at]
+    verb = if row.funding.is_helped() { "starts" } else { "STOPS" }
+    sentences.push("Help {verb} in {row.month}.")
   }
 
   if turns.size > turns_in_summary {
     sentences.push(
       "It starts or stops {(turns.size - turns_in_summary).with_noun("more time", "more times")}."
     )
-    sentences.push(longest_stop_sentence(outlook.months))
+    sentences.push(longest_stop_sentence(months))
   }
 
-  if last.funding.refusal is some(refusal) {
-    sentences.push(
-      "When the forecast ends in {last.month}, he gets no help, as {refusal_text(refusal)}."
-    )
-  } else {
-    sentences.push("When the forecast ends in {last.month}, he gets {last.funding.band.title}.")
-  }
-
-  sentences.append(borrowing_sentences(stakes, outlook.months))
-  sentences.append(debt_sentences(outlook.months))
-  line(sentences[0]) + sentences[1..].map(sentence => line("  {sentence}")).join("")
+  sentences
 }
 
 fn longest_stop_sentence(months: [Month]) -> Text {
@@ -60,11 +62,17 @@ fn longest_stop_sentence(months: [Month]) -> Text {
   "The longest stop begins in {months[stop.start].month}, and lasts {duration}."
 }
 
+fn ending_sentence(last: Month) -> Text {
+  help = if last.funding.is_helped() { last.funding.band.title } else { "no help" }
+  reason = last.funding.refusal.map(refusal => ", as {refusal_text(refusal)}") else ""
+  "When the forecast ends in {last.month}, he gets {help}{reason}."
+}
+
 fn borrowing_sentences(stakes: [Stake], months: [Month]) -> List<Text> {
   var sentences = List<Text>()
   for at, stake in stakes {
-    first =
-      months.first_where(row => row.funding.help > 0 and assumes_loan(row, at, stake)) else continue
+    first = months.first_where(row => row.funding.is_helped() and assumes_loan(row, at, stake))
+      else continue
     warning = "From {first.month}, his help assumes that he borrowed against {stake.asset.name}."
     sentences.push("{warning} If it was sold, help may come later or be less.")
   }
@@ -91,9 +99,8 @@ fn debt_sentences(months: [Month]) -> List<Text> {
 
 // Returns none unless the papers for the asset's ownership would change his share of it.
 fn share_warning(stake: Stake) -> Text? {
-  stated = try stake.asset.joint
   presumed = stake.shares.his
-  documented = stated.divide(stake.asset.value).his
+  documented = stake.documented_share()
   if documented == presumed { return none }
 
   effect = if documented > presumed {
