@@ -1,10 +1,9 @@
 // One forecast's own section of the report: each asset's status, and the tables of months.
-import unicode { Align }
 import ./changes { Cause }
 import ./estimate { Outlook }
 import ./family { Family }
 import ./forecast { Month }
-import ./layout { amount, columns, line }
+import ./layout { Column, amount, left, right, tabulate }
 import ./rules { Stake }
 import ./standing { Ground, Standing }
 import ./warnings
@@ -32,7 +31,7 @@ fn standings_table(family: Family, stakes: [Stake], outlook: Outlook) -> Text {
     for more in 1..reasons.size { rows.push(["", "", reasons[more]]) }
   }
 
-  columns(["Asset", "Status", "Exemptions"], rows, [])
+  tabulate([left("Asset"), left("Status"), left("Exemptions")], rows)
 }
 
 fn standing_text(standing: Standing) -> Text {
@@ -74,19 +73,23 @@ fn changes_table(family: Family, stakes: [Stake], outlook: Outlook) -> Text {
     rows.push(figures(row) + [why.join("; ")])
   }
 
-  month_table(rows, ["Why"], :left)
+  tabulate(figure_columns + [left("Why")], rows)
 }
 
 fn monthly_table(outlook: Outlook) -> Text {
   rows = outlook.months.map(row => figures(row) + [amount(row.shortfall), amount(row.owed)])
-  month_table(rows, ["Shortfall", "Owed"], :right)
+  tabulate(figure_columns + [right("Shortfall"), right("Owed")], rows)
 }
 
-fn month_table(rows: List<List<Text>>, last_headings: List<Text>, last_alignment: Align) -> Text {
-  headings: List<Text> = ["Month", "Band", "Counted assets", "Counted gifts", "He pays", "Help"]
-  alignments: List<Align> = [:left, :left, :right, :right, :right, :right]
-  columns(headings + last_headings, rows, alignments + last_headings.map(_ => last_alignment))
-}
+// Each table of months begins with these columns, which `figures` fills.
+const figure_columns: List<Column> = [
+  left("Month"),
+  left("Band"),
+  right("Counted assets"),
+  right("Counted gifts"),
+  right("He pays"),
+  right("Help"),
+]
 
 fn figures(row: Month) -> List<Text> {
   amounts = [row.counted_assets, row.counted_gifts, row.funding.he_pays, row.funding.help]

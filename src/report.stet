@@ -4,7 +4,7 @@ import ./estimate { Estimate }
 import ./family { Family }
 import ./forecast_report
 import ./gifts { ReviewedGift }
-import ./layout { amount, columns, line }
+import ./layout { amount, left, line, right, tabulate }
 import ./rules { Rules, Stake }
 import ./shortlist { GiftCount }
 import ./summary
@@ -41,7 +41,7 @@ fn assets_section(stakes: [Stake]) -> Text {
     co_owners(stake),
   ])
   "ASSETS\n"
-    + columns(["Asset", "Value", "His share", "Other shares"], rows, [:left, :right, :right])
+    + tabulate([left("Asset"), right("Value"), right("His share"), left("Other shares")], rows)
 }
 
 fn co_owners(stake: Stake) -> Text {
@@ -65,7 +65,7 @@ fn gifts_section(rules: Rules, family: Family, gifts: [ReviewedGift], latest: Gi
 fn gifts_table(gifts: [ReviewedGift]) -> Text {
   rows: List<List<Text>> =
     gifts.map(each => ["{each.gift.date}", each.gift.to, amount(each.gift.value), treatment(each)])
-  columns(["Date", "To", "Value", "Treatment"], rows, [:left, :left, :right])
+  tabulate([left("Date"), left("To"), right("Value"), left("Treatment")], rows)
 }
 
 fn earlier_gifts(left_out: [ReviewedGift]) -> Text {
