@@ -5,7 +5,7 @@ import ./exemptions { Exemption }
 import ./family { Asset, AssetKind, Setting }
 import ./gifts { GiftRules }
 import ./shares { Joint, Shares }
-import ./money
+import ./money { Amount }
 
 pub data SettingRules { means_test: MeansTest, exemptions: List<Exemption> }
 
@@ -27,7 +27,7 @@ pub data Stake {
 }
 
 // Returns what his share would be if the asset's ownership were documented.
-internal fn Stake.documented_share(self) -> money.Amount {
+internal fn Stake.documented_share(self) -> Amount {
   stated = @asset.joint else return @shares.his
   stated.divide(@asset.value).his
 }
