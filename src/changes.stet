@@ -1,7 +1,7 @@
 // Finds the months in which the band changes, and says why it does.
 import time { Date }
 import ./bands { Band }
-import ./forecast { Course, Month, Scenario }
+import ./forecast { Course, Month, Scenario, has_moved_by }
 import ./standing { classify }
 
 // An asset is named by its position among the holdings, and a gift by its position among the gifts.
@@ -41,10 +41,10 @@ pub spec fn lists_changes(changes: [Change], months: [Month]) -> Bool {
     and every next in 1..changes.size { changes[next - 1].at < changes[next].at }
 }
 
-pub fn find(course: Course, months: [Month]) -> List<Change> {
+// A change in the month of his arrival takes the arrival's causes.
+pub fn find(course: Course, months: [Month], arrival: Arrival?) -> List<Change> {
   claim lists_changes(result, months)
 
-  arrival = find_arrival(course, months)
   var found = List<Change>()
   for at in 1..months.size {
     before = months[at - 1]
@@ -71,7 +71,7 @@ pub fn find_arrival(course: Course, months: [Month]) -> Arrival? {
     == months.find_where(row => course.move is some(move) and move.date <= row.month.first_day())
 
   move = try course.move
-  at = try months.find_where(row => move.date <= row.month.first_day())
+  at = try months.find_where(row => has_moved_by(row.month, move.date))
   before = months.get(at - 1) else panic("a move comes after the first month's first day")
   after = months[at]
   causes = ended(before, after) + begun(before, after) + dropped_gifts(move.to, before, after)

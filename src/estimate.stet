@@ -5,7 +5,7 @@ import ./document_promises { is_needed }
 import ./documents { Fact }
 import ./exemptions { Circumstances, circumstances }
 import ./family { Family, Setting }
-import ./forecast { Course, Month, Move, Scenario }
+import ./forecast { Course, Month, Move, Scenario, has_moved_by }
 import ./gifts { ReviewedGift }
 import ./move_promises { agree_before, nothing_differs_before_the_move }
 import ./promises { Terms, is_in_spending_order, is_refused, is_too_large }
@@ -27,7 +27,7 @@ pub data Outlook {
 
 // Returns the setting whose rules and costs the month has.
 pub fn Outlook.setting_in(self, month: YearMonth) -> Setting {
-  if @move is some(date) and date <= month.first_day() { :residential_care } else { @setting }
+  if @move is some(date) and has_moved_by(month, date) { :residential_care } else { @setting }
 }
 
 pub data Estimate {
@@ -152,7 +152,7 @@ fn outlook(
     setting,
     move,
     standings,
-    changes: changes.find(course, months),
+    changes: changes.find(course, months, arrival),
     arrival,
     months,
     closing: wealth,

@@ -21,9 +21,11 @@ pub data Move { date: Date, to: Scenario }
 // The scenario that he starts in, and any that he moves to.
 pub data Course { start: Scenario, move: Move? = none }
 
-// A month belongs, whole, to the scenario that he's in on its first day.
+// A month belongs, whole, to the setting that he's in on its first day.
+pub fn has_moved_by(month: YearMonth, move_date: Date) -> Bool { move_date <= month.first_day() }
+
 pub fn Course.in_month(self, month: YearMonth) -> read Scenario {
-  if @move is some(move) and move.date <= month.first_day() { move.to } else { @start }
+  if @move is some(move) and has_moved_by(month, move.date) { move.to } else { @start }
 }
 
 pub data Month {
