@@ -3,11 +3,12 @@ import time { Date, YearMonth }
 import ./changes { Arrival, Change }
 import ./document_promises { is_needed }
 import ./documents { Fact }
-import ./exemptions { Circumstances, circumstances }
+import ./exemptions
 import ./family { Family, Setting }
 import ./forecast { Course, Month, Move, Scenario, has_moved_by }
 import ./gifts { ReviewedGift }
 import ./move_promises { agree_before, nothing_differs_before_the_move }
+import ./plans { Plan, opening_stay, stay_after_move }
 import ./promises { Terms, is_in_spending_order, is_refused, is_too_large }
 import ./rules { Rules, Stake }
 import ./standing { Standing, classify, hand_over }
@@ -110,10 +111,10 @@ pub fn of(rules: Rules, family: Family, last_month: YearMonth) -> Estimate {
   stakes = assets.map(asset => rules.stake(asset))
   prove stakes.map(stake => stake.asset) == assets
 
-  home_care = outlook(rules, family, stakes, :home_care, none, last_month)
-  residential_care = outlook(rules, family, stakes, :residential_care, none, last_month)
+  home_care = outlook(rules, family, stakes, :always_in(:home_care), last_month)
+  residential_care = outlook(rules, family, stakes, :always_in(:residential_care), last_month)
   with_move =
-    family.planned_move.map(date => outlook(rules, family, stakes, :home_care, date, last_month))
+    family.planned_move.map(date => outlook(rules, family, stakes, :move_on(date), last_month))
   if family.planned_move is some(date) and with_move is some(moving) {
     spec at_home = Terms { rules, family, setting: :home_care }
     proof nothing_differs_before_the_move(at_home, date, moving, home_care, stakes, last_month)
@@ -124,33 +125,32 @@ pub fn of(rules: Rules, family: Family, last_month: YearMonth) -> Estimate {
   Estimate { stakes, gifts, home_care, residential_care, with_move, undocumented }
 }
 
+spec fn terms_of(rules: Rules, family: Family, plan: Plan) -> Terms {
+  Terms { rules, family, setting: plan.first_setting(), move: plan.move_date() }
+}
+
 fn outlook(
   rules: Rules,
   family: Family,
   stakes: [Stake],
-  setting: Setting,
-  move: Date?,
+  plan: Plan,
   last_month: YearMonth,
 ) -> Outlook {
   proved require family.first_month <= last_month
-  claim fails == Terms { rules, family, setting, move }.lacks_a_date(stakes)
+  claim fails == terms_of(rules, family, plan).lacks_a_date(stakes)
   claim if succeeds {
-    Terms { rules, family, setting, move }.are_met(result, stakes, last_month)
+    terms_of(rules, family, plan).are_met(result, stakes, last_month)
   }
 
-  holdings = opening_holdings(rules, family, stakes, setting, move)
-  course = Course {
-    start: scenario(rules, family, setting),
-    move: move.map(date => Move { date, to: scenario(rules, family, :residential_care) }),
-  }
-
+  holdings = opening_holdings(rules, family, stakes, plan)
+  course = course_of(rules, family, plan)
   standings = holdings.map(each => classify(each.grounds, family.first_month.first_day()))
   var wealth = Wealth { holdings }
   months = course.run(edit wealth, family.first_month, last_month)
   arrival = changes.find_arrival(course, months)
   Outlook {
-    setting,
-    move,
+    setting: plan.first_setting(),
+    move: plan.move_date(),
     standings,
     changes: changes.find(course, months, arrival),
     arrival,
@@ -160,33 +160,36 @@ fn outlook(
 }
 
 // Each holding has its grounds for the whole forecast, so nothing has to change at the move.
-fn opening_holdings(
-  rules: Rules,
-  family: Family,
-  stakes: [Stake],
-  setting: Setting,
-  move: Date?,
-) -> List<Holding> {
-  claim fails == Terms { rules, family, setting, move }.lacks_a_date(stakes)
-  claim if succeeds {
-    Terms { rules, family, setting, move }.governs(result, stakes)
-  }
+fn opening_holdings(rules: Rules, family: Family, stakes: [Stake], plan: Plan) -> List<Holding> {
+  claim fails == terms_of(rules, family, plan).lacks_a_date(stakes)
+  claim if succeeds { terms_of(rules, family, plan).governs(result, stakes) }
 
   claim if succeeds {
     every at, holding in result { holding.balance == stakes[at].shares.his }
   }
 
-  facts = circumstances(family, setting)
-  later_facts = move.map(date => Circumstances { ..facts, care_start: date })
+  setting = plan.first_setting()
+  facts = opening_stay(family, setting).circumstances(family)
+  move = plan.move_date().map(date => (date, stay_after_move(date).circumstances(family)))
   stakes.map(stake => {
     var grounds = exemptions.grounds(rules.of_setting(setting).exemptions, stake.asset, facts)
-    if later_facts is some(moved) {
-      later = exemptions.grounds(rules.residential_care.exemptions, stake.asset, moved)
-      grounds = hand_over(grounds, later, moved.care_start)
+    if move is some((date, later_facts)) {
+      later = exemptions.grounds(rules.residential_care.exemptions, stake.asset, later_facts)
+      grounds = hand_over(grounds, later, date)
     }
 
     Holding { balance: stake.shares.his, grounds }
   })
+}
+
+fn course_of(rules: Rules, family: Family, plan: Plan) -> Course {
+  match plan {
+    :always_in(setting) => Course { start: scenario(rules, family, setting) }
+    :move_on(date) => Course {
+      start: scenario(rules, family, :home_care),
+      move: Move { date, to: scenario(rules, family, :residential_care) },
+    }
+  }
 }
 
 fn scenario(rules: Rules, family: Family, setting: Setting) -> Scenario {

@@ -1,7 +1,7 @@
 // Local exemptions, and the periods for which they cover an asset.
 import json { Json }
 import time { Date, epoch_day, month_length }
-import ./family { Asset, AssetKind, Family, Relation, Resident, Setting }
+import ./family { Asset, AssetKind, Relation, Resident }
 import ./standing { Ground, is_before, is_exempt }
 
 pub type Period = weeks(u32) | months(u32)
@@ -31,10 +31,6 @@ pub Exemption is Json
 
 // The facts that the conditions ask about, other than those of the asset itself.
 pub data Circumstances { household: List<Resident>, care_start: Date }
-
-pub fn circumstances(family: Family, setting: Setting) -> Circumstances {
-  Circumstances { household: family.household, care_start: family.care_start(setting) }
-}
 
 pub data NoAcquiredDate { asset: Text, rule: Text }
 
