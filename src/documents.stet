@@ -1,8 +1,8 @@
 // Lists the facts that an estimate rests on, and that the family has no papers for yet.
-import time { Date }
 import ./document_promises { asks_about_resident, is_condition, is_needed, needs_gift_record }
-import ./exemptions { Circumstances, Exemption, Occupant, is_undated }
+import ./exemptions { Exemption, Occupant, is_undated }
 import ./family { Asset, Care, Family, Setting }
+import ./plans { Stay, opening_stay, stay_after_move }
 import ./rules { Rules }
 
 // Each number is a position: of an asset among the estimate's stakes, or of a gift, an income or a
@@ -52,14 +52,12 @@ pub fn needed(rules: Rules, family: Family, assets: [Asset]) -> List<Fact> {
   facts.extend(about_gifts(rules, family))
   facts.extend(about_income(family))
   if assets.first_where(asset => asset.kind is :home) is some(home) {
-    today = family.first_month.first_day()
-    (at_home, away) = (rules.home_care.exemptions, rules.residential_care.exemptions)
-    facts.extend(about_household(at_home, family, home, family.care_start(:home_care), today))
-    facts.extend(about_household(away, family, home, family.care_start(:residential_care), today))
+    facts.extend(about_household(rules, family, home, opening_stay(family, :home_care)))
+    facts.extend(about_household(rules, family, home, opening_stay(family, :residential_care)))
 
     // Until a move, its forecast rests on nothing that home care's doesn't.
     if family.planned_move is some(date) {
-      facts.extend(about_household(away, family, home, care_start: date, since: date))
+      facts.extend(about_household(rules, family, home, stay_after_move(date)))
     }
   }
 
@@ -70,6 +68,18 @@ pub fn needed(rules: Rules, family: Family, assets: [Asset]) -> List<Fact> {
   }
 
   facts.keys()
+}
+
+fn about_asset(rules: Rules, asset: Asset, at: Size) -> List<Fact> {
+  var facts = List<Fact>()
+  if not asset.documented { facts.push(:asset_value(at)) }
+  if asset.joint is some(joint) and not joint.documented { facts.push(:ownership(at)) }
+
+  is_date_needed = Setting.all.any(
+    setting => rules.of_setting(setting).exemptions.any(rule => rule.needs_acquired_date(asset))
+  )
+  if is_date_needed and not asset.documented { facts.push(:acquired_date(at)) }
+  facts
 }
 
 fn about_gifts(rules: Rules, family: Family) -> List<Fact> {
@@ -100,61 +110,37 @@ fn about_income(family: Family) -> List<Fact> {
   facts
 }
 
-fn about_care(care: Care, setting: Setting) -> List<Fact> {
-  if care.documented { return [] }
-  if care.started is none { [:fees(setting)] } else { [:fees(setting), :care_start(setting)] }
-}
+// Lists what any of the setting's exemptions asks about the residents during one stay.
+fn about_household(rules: Rules, family: Family, home: Asset, stay: Stay) -> List<Fact> {
+  spec local = rules.of_setting(stay.setting).exemptions
 
-fn about_household(
-  rules: [Exemption],
-  family: Family,
-  home: Asset,
-  care_start: Date,
-  since: Date,
-) -> List<Fact> {
-  claim if fails { is_undated(rules, home) }
+  claim if fails { is_undated(local, home) }
   claim if succeeds {
     every fact: Fact {
-      result.has(fact)
-        == rules.any(rule => asks_about_resident(rule, home, family, care_start, since, fact))
+      result.has(fact) == local.any(
+        rule => asks_about_resident(rule, home, family, stay.care_start, stay.first_day, fact)
+      )
     }
   }
 
-  rules.flat_map(rule => about_residents(rule, home, family, care_start, since))
+  rules.of_setting(stay.setting).exemptions
+    .flat_map(rule => asked_by_rule(rule, family, home, stay))
 }
 
-fn about_asset(rules: Rules, asset: Asset, at: Size) -> List<Fact> {
-  var facts = List<Fact>()
-  if not asset.documented { facts.push(:asset_value(at)) }
-  if asset.joint is some(joint) and not joint.documented { facts.push(:ownership(at)) }
-
-  is_dated = Setting.all.any(
-    setting => rules.of_setting(setting).exemptions.any(rule => rule.needs_acquired_date(asset))
-  )
-  if is_dated and not asset.documented { facts.push(:acquired_date(at)) }
-  facts
-}
-
-// A resident's papers only matter if the rule exempts the home on their account, on `since` or
-// later.
-fn about_residents(
-  rule: Exemption,
-  home: Asset,
-  family: Family,
-  care_start: Date,
-  since: Date,
-) -> List<Fact> {
+// A resident's papers only matter if the rule exempts the home on their account, on the stay's
+// first day or later.
+fn asked_by_rule(rule: Exemption, family: Family, home: Asset, stay: Stay) -> List<Fact> {
   claim if succeeds {
     every fact: Fact {
-      result.has(fact) == asks_about_resident(rule, home, family, care_start, since, fact)
+      result.has(fact)
+        == asks_about_resident(rule, home, family, stay.care_start, stay.first_day, fact)
     }
   }
 
   claim if fails { is_undated([rule], home) }
 
   occupant = rule.lived_in_by else return []
-  found =
-    exemptions.grounds([rule], home, Circumstances { household: family.household, care_start })
+  found = exemptions.grounds([rule], home, stay.circumstances(family))
   var facts = List<Fact>()
   for done, ground in found {
     invariant every fact: Fact {
@@ -162,13 +148,13 @@ fn about_residents(
         each => each.resident is some(who)
           and who < family.household.size
           and not family.household[who].documented
-          and each.is_live(since)
+          and each.is_live(stay.first_day)
           and is_condition(occupant, who, fact)
       )
     }
 
     at = ground.resident else panic("a rule about an occupant rests on a resident")
-    if not family.household[at].documented and ground.is_live(since) {
+    if not family.household[at].documented and ground.is_live(stay.first_day) {
       facts.append(conditions(occupant, at))
     }
   }
@@ -184,4 +170,9 @@ fn conditions(occupant: Occupant, at: Size) -> List<Fact> {
   if occupant.disabled { facts.push(:disability(at)) }
   if occupant.carer { facts.push(:caring(at)) }
   facts
+}
+
+fn about_care(care: Care, setting: Setting) -> List<Fact> {
+  if care.documented { return [] }
+  if care.started is none { [:fees(setting)] } else { [:fees(setting), :care_start(setting)] }
 }
