@@ -102,8 +102,7 @@ pub fn of(rules: Rules, family: Family, last_month: YearMonth) -> Estimate {
     result.with_move is some(moving) and agree_before(date, moving, result.home_care)
   }
 
-  family.check()
-  family.check_move()
+  family.check_all()
   if last_month < family.first_month { fail Problem.ends_before_it_starts }
   if not sums_fit(family, last_month) { fail Problem.amounts_too_large }
 

@@ -3,15 +3,15 @@ import ./samples { asset, day, gift, plain_family, resident }
 test "he has only one home" {
   var family = plain_family()
   family.assets = [asset(:home, 1), asset(:other_property, 1)]
-  family.check()
+  family.check_facts()
   family.assets.push(Asset { ..asset(:home, 1), name: "Cottage" })
-  expect family.check() fails :second_home("Cottage")
+  expect family.check_facts() fails :second_home("Cottage")
 }
 
 test "he isn't his own co-owner, however his name is typed" {
   joint = Joint { his_parts: 1, co_owners: [CoOwner { name: each("Arthur", " arthur"), parts: 1 }] }
   family = Family { ..plain_family(), assets: [Asset { ..asset(:savings, 1), joint }] }
-  expect family.check() fails :own_co_owner("savings")
+  expect family.check_facts() fails :own_co_owner("savings")
 }
 
 table Person | spellings: [Str; 3] {
@@ -37,13 +37,17 @@ test "owners are accepted just when each asset lists each person once" (drawn: L
     if people.size < 1 + listed.size { is_once_each = false }
   }
 
-  if is_once_each { expect family.check() succeeds } else { expect family.check() fails _ }
+  if is_once_each {
+    expect family.check_facts() succeeds
+  } else {
+    expect family.check_facts() fails _
+  }
 }
 
 test "one person may co-own several assets" {
   joint = Joint { his_parts: 1, co_owners: [CoOwner { name: "Ann", parts: 1 }] }
   assets = [Asset { ..asset(:savings, 1), joint }, Asset { ..asset(:home, 1), joint }]
-  expect Family { ..plain_family(), assets }.check() succeeds
+  expect Family { ..plain_family(), assets }.check_facts() succeeds
 }
 
 test "what has happened is dated in the first month or before it" {
@@ -58,9 +62,9 @@ test "what has happened is dated in the first month or before it" {
   }
 
   if date == "2027-01-31" {
-    family.check()
+    family.check_facts()
   } else {
-    expect family.check() fails :in_the_future(_, _)
+    expect family.check_facts() fails :in_the_future(_, _)
   }
 }
 
