@@ -1,39 +1,73 @@
 # Care Funding Asset Test
 
-Estimates whether a parent qualifies for help with care costs, and when that would change. You enter
-the local rules and the family's facts. For home care and for residential care, it says which assets
-count, which funding band he's in, the months in which the band changes, and which facts still need
-documents. It does the same for a planned move from one to the other. It's an estimate from what you
-enter: it comes with no real place's rules, and it assumes that prices, income and limits stay as they
-are.
+This program helps a family estimate whether a parent qualifies for help with care costs, and when that
+would change. You enter the local rules and the family's facts. For home care and for residential care,
+it says which of his assets count, which funding band he's in, the months in which the band changes, and
+which facts still need documents. It can do the same for a planned move from one to the other.
 
 ## Running it
 
+From this folder, build the command and run it on the example's rules and family:
+
     stet build
     tmp/main examples/rules.json examples/family.json
-    tmp/main examples/rules.json examples/family.json --through 2029-12 --monthly
-    tmp/main examples/rules.json examples/family.json --latest-gifts 2
 
-The first report is in [examples/report.txt](examples/report.txt), and its summary includes:
+It prints the report in [examples/report.txt](examples/report.txt), whose summary includes these lines:
 
     In residential care: self-funded in 2027-01.
       Help starts in 2027-08.
       Help STOPS in 2028-09.
       Help starts in 2030-07.
 
-If help starts or stops more than four times, the summary counts the rest, and then gives the longest stop.
+For your own family, copy the two files and change them as [What to enter](#what-to-enter) describes.
 
-The forecast runs for 20 years, or `--through` a month that you choose. `--monthly` lists every month,
-with the part of its costs that he can't pay (`Shortfall`) and his debt at its end (`Owed`).
+The command has three options, which can be used together:
+
+    tmp/main examples/rules.json examples/family.json --through 2029-12 --monthly --latest-gifts 2
+
+- `--through` sets the forecast's last month. Without it, the forecast runs for 20 years.
+- `--monthly` lists every month, with the part of its costs that he can't pay (`Shortfall`) and his debt
+  at its end (`Owed`).
+- `--latest-gifts N` shortens the GIFTS table to the N latest gifts, where N is from 1 to 9999, and sums
+  up the rest in a line under it. A gift inside the review period is always listed, even if that makes
+  more than N.
+
 The exit code is 1 if a file can't be used, 2 for a wrong command line, and 3 if output was lost.
 
-`--latest-gifts N` shortens the GIFTS table to the N latest gifts, where N is from 1 to 9999. A line
-under the table sums up the rest, and nothing else in the report changes:
+## Limits that could mislead you
 
-    And 1 earlier gift, worth 15,000.00 in all.
+The answer is only an estimate from what you enter, so read these before you rely on it.
 
-A gift inside the review period is always listed, so the table has more than N rows if more than N
-gifts are inside it.
+**When you enter the facts**
+- The values that you enter are those of the first month's first day, with every listed gift already
+  taken off, even one made later in that month. If he had 26,000 on the 1st and gave away 20,000 on the
+  20th, enter 6,000, or that money counts twice.
+- An asset, gift or income that's listed twice counts twice.
+- A point never separates thousands, so `26.000` is read as 26.00. Write `26000`.
+- A mistyped date that's still possible can't be noticed, so check each one.
+
+**Your local rules may differ**
+- The program comes with no real place's rules. Those in the example are made up.
+- Small gifts don't add up. Each is held against the limit by itself, however many there are.
+- An exemption has no cap, and covers the whole of every asset of its kind. To exempt only a part, or one
+  car of two, enter the rest as another kind.
+- The means test doesn't subtract a debt, which lowers his capital only once it's paid.
+
+**What the forecast assumes**
+- Prices, income and limits stay as they are. Even rent goes on after the property has been spent.
+- Each month is judged, whole, on its first day, so one day's difference in a date can move a whole
+  month's help. Likewise, a move later in a month is first charged in the next, and the forecast leaves
+  out what the days in between would really cost.
+- A share that's taken as equal until documented is counted and spent as if it were his.
+- Where he'd have to sell an asset or borrow against it, he's taken to borrow, so what's left of his share
+  can become exempt again. If it was really sold, what's left still counts, and help may come later or
+  be less.
+- He repays whatever he couldn't pay. If the family pays those costs and wants nothing back, help may
+  start later than forecast.
+
+**What the summary leaves out**
+- The summary says nothing of what lies past the last month, even if help stops a month later. If it
+  never reaches a planned move, "With the move" gives home care's figures and doesn't say so.
 
 ## What to enter
 
@@ -66,24 +100,14 @@ Add `"documented": true` to any of these once you have its papers. For a gift th
 its relation, that covers both the transfer and the relation.
 
 A resident's `moves_out` can't be before their `born`, and `born` can't be more than 120 years before the
-first month's first day. A mistyped date that's still possible can't be noticed, so check each one.
+first month's first day.
 
 - Kinds of asset: savings, investments, compensation, pension_fund, life_insurance, funeral_plan,
   vehicle, belongings, business, other_property, other, home.
 - Kinds of income: pension, earnings, rent, benefit, disability_benefit, other.
 - Relations: partner, child, grandchild, sibling, other_relative, charity, unrelated.
 
-## The bands
-
-His capital is his share of each counted asset, plus any income he has saved and the gifts that count.
-
-| Band | When | He pays |
-|-|-|-|
-| maximum help | Capital is at or below the lower limit | His income above the allowance |
-| partial help | Capital is above that, and at or below the upper limit | That, and the tariff |
-| self-funded | Capital or income is over its limit, or what he'd pay covers the fees | All the fees |
-
-## A planned move
+### A planned move
 
 To forecast home care first and residential care later, add his first day in residential care to the
 family's file:
@@ -92,9 +116,8 @@ family's file:
     "planned_move": "2029-03-15",
 
 It has to be after the first month's first day, and not before home care's `started`, and residential
-care can't have `started`. It may be after the last month. The other two forecasts stay as they are,
-and the report gains a third, headed `WITH THE MOVE ON 2029-03-15`. For the example family, its summary
-begins:
+care can't have `started`. It may be after the last month. The report gains a third forecast, whose
+summary for the example family begins:
 
     With the move on 2029-03-15: self-funded in 2027-01.
       Help starts in 2028-05.
@@ -105,47 +128,85 @@ What's left of each asset, his saved income and his debt carry over. Home care's
 move. Residential care's begin no earlier, and their `after_care_starts` periods run from its date.
 Gifts, ages and `after_acquiring` periods keep their dates.
 
-A month isn't divided. It takes its means test, exemptions, fees and living costs from the setting that
-he's in on its first day. So a move later in a month is first charged in the next, and the forecast
-leaves out what the days in between would really cost.
+## Reading the report
 
-## Shares that are taken as equal
+The report begins with a summary. It then lists his assets and gifts, gives each forecast in a section
+of its own, and ends with the facts that need documents.
 
-The rules may divide an asset equally until its ownership is documented, and the forecasts then use the
-equal share. After them, the summary has a line for each asset where papers would change his share, in
-the ASSETS table's order:
+**His band** depends on his capital, which is his share of each counted asset, plus any income he has
+saved and the gifts that count.
 
-    His share of Joint account is taken as 6,000.00 until documented. With papers it's 3,000.00, so help may come sooner, and the rest isn't his to spend.
+| Band | When | He pays |
+|-|-|-|
+| maximum help | Capital is at or below the lower limit | His income above the allowance |
+| partial help | Capital is above that, and at or below the upper limit | That, and the tariff |
+| self-funded | Capital or income is over its limit, or what he'd pay covers the fees | All the fees |
 
-To see the forecasts with that share, add `"documented": true` to the asset's `joint`.
+**If help starts or stops more than four times,** the summary gives the first four, counts the rest, and
+then gives the longest stop. The forecast's own table has them all.
 
-## When he can't pay
+**If papers would change his share** of an asset that the rules divide equally until it's documented, the
+summary gives both amounts. To see the forecasts with the other share, add `"documented": true` to the
+asset's `joint`.
 
-What he can't pay, he owes, and he pays it as soon as he has spare income or an asset that counts. That
-forecast's summary then ends with when he falls behind, the most that he owes, and either the month of
-his last repayment or what he still owes:
+**If he'd have to sell or borrow** against an asset, a line under the forecast's table says when. Another
+gives the first month in which the asset is exempt only if he borrowed. The summary gives the first such
+month in which he gets help.
 
-    He falls behind in 2027-03, and owes as much as 58,600.00 (in 2028-08).
-    He has paid it all by the end of 2028-09.
+**If he can't pay,** he owes the rest, and pays it as soon as he has spare income or an asset that counts.
+That forecast's summary then ends with when he falls behind, the most that he owes, and either the month
+of his last repayment or what he still owes.
 
-If the family pays those costs and wants nothing back, help may start later than forecast.
+## What's proved, and what's only tested
 
-## Selling or borrowing
+These things are proved of the estimate, for any rules and any family:
 
-The report says when he'd have to sell or borrow against an asset. The entries can't tell which he'd
-do, so the forecast assumes that he borrows, and what's left of his share can become exempt again. If
-it was really sold, what's left still counts, and help may come later or be less than forecast. The
-report warns, under each forecast's table, of the first month in which an asset's exemption rests on that
-assumption. That forecast's summary gives the first such month in which he gets help, if there is one:
+- **Entries.** It refuses the faults in a family's entries that NOTES.md lists, and no others.
+- **Shares.** Every asset is there once. Its shares add up to its value exactly, and each is within a
+  cent of the fraction that the rules accept.
+- **Exemptions.** An asset is exempt on just the days when some rule's conditions hold, except that a
+  period that runs from partway through the first month also covers that month's earlier days. Its
+  status, and any day given for it to start counting, are true to that.
+- **Gifts.** Every gift is listed, with whether it counts, why not, and when it leaves the review period.
+- **Help.** Each month's capital, band and help follow the means test on its first day, so an asset counts
+  again once its exemption has ended. A reason for no help is true, his payment and the help add up to
+  the fees, and each change of band is listed in its month.
+- **Money.** He starts with his shares and no debt. Each month, what he has less what he owes changes by
+  exactly his income less his costs. Nothing is spent that's exempt on the month's first day, the home is
+  spent last, and he ends a month in debt only if nothing that counted on that day is left.
+- **Documents.** The facts that need them are exactly the undocumented ones among these: assets' values
+  and joint ownership, acquired dates that a rule uses, gifts in the review period, income, fees, the
+  start of care that has started, and what a rule asks of a resident on whose account it exempts the
+  home, now or later.
+- **A planned move.** All of the above holds of its forecast too. Each month that starts before the move
+  has home care's figures, and every other is judged by residential care's rules and fees.
 
-    From 2036-03, his help assumes that he borrowed against Family home. If it was sold, help may come later or be less.
+Two of the report's choices are also proved: which gifts `--latest-gifts` keeps, and which stop is the
+longest.
+
+These things are only tested:
+
+- Who gets an odd cent, the order of spending among assets of one group, the causes of a change of band
+  and those at the move, and the rule, resident and dates given for each exemption are compared with a
+  slow model on generated families.
+- All that's printed, including the summary, the warnings, the shortened GIFTS table and the request to
+  prove a recipient's relation, is read back on generated families and checked by examples.
+- Generated families also check that a move leaves the other two forecasts exactly as they were.
+- Examples check reading the files, the messages, the exit codes and that the library passes its calls
+  on. Whether two spellings are the same name is also only tested.
+
+Overflow, indexes and a few internal assumptions are checked as the program runs. A failure there would
+stop it with no estimate, and the proofs don't rule that out. No test has made one fail.
+
+To check all of this, run `stet prove --thorough` and then `stet test --thorough --scripts`. AGENTS.md says
+where the code, the claims and the tests are.
 
 ## As a library
 
-Only src/main.stet reads or prints anything. Another Stet program adds this folder with
-`stet add DIR care/care_funding`. Its `estimate` takes a `Rules`, a `Family` and the last month, and
-returns plain data, in which each month has its `funding`, its `shortfall` and what's `owed` at its end.
-care_funding.stet lists the types, and passes each call on to `estimate.of` in src/.
+Another Stet program adds this folder with `stet add DIR care/care_funding`. The library reads and prints
+nothing. Its `estimate` takes a `Rules`, a `Family` and the last month, and returns plain data, in which
+each month has its `funding`, its `shortfall` and what's `owed` at its end. care_funding.stet lists the
+types.
 
 ```stet
 import time { YearMonth }
@@ -157,88 +218,12 @@ fn first_month_of_help(rules: Rules, family: Family, through: YearMonth) -> Year
 }
 ```
 
-`estimate` leaves out any `planned_move`, so that its callers have no new failure to handle.
-`estimate_with_move` takes the same arguments, and also fails with a `BadMove`. If the family plans a
+`estimate` leaves out any `planned_move`, and nothing in its answer shows that there was one.
+`estimate_with_move` takes the same arguments, and can also fail with a `BadMove`. If the family plans a
 move, its answer has the third forecast in `with_move`. There `setting_in(row.month)` gives each month's
-setting, and `arrival` is his first month in residential care, with what else changes in it.
+setting, and `arrival` is his first month in residential care, with what else changes in it. In the same
+way, a family's `check` leaves out the move, which `check_move` checks.
 
-## What's proved, and what's tested
-
-The proofs are about the estimate itself, for any rules and family. Reading the files and printing the
-report are only tested. The claims are on `estimate.of`, and src/promises.stet has most of their wording.
-
-**The entries**
-- It always refuses the faults that NOTES.md lists, and otherwise gives an estimate. Whether two
-  spellings are the same name is only tested.
-
-**Assets and gifts**
-- Every asset is there once. Its shares add up to its value exactly, and each owner's is within a cent
-  of the fraction that the rules accept.
-- An asset is exempt on just the days when some rule's conditions hold, with weeks, months and ages
-  counted by the calendar. If care started or he acquired the asset partway through the first month, a
-  period that runs from that date also covers the month's earlier days.
-- An asset is called counted only if no rule exempts it on the forecast's first day, and exempt only if
-  that never ends. Otherwise it's temporarily exempt, with the first day that it counts.
-- Every gift is listed, with whether it counts, a true reason if it doesn't, and the month in which it
-  leaves the review period.
-
-**Help**
-- Each forecast has every month from the first through the last.
-- A month's capital is his saved income, what's left of his share of each asset that isn't exempt on its
-  first day, and the gifts that count in it. Nothing is taken off for a debt.
-- The band and the help follow the means test, and a reason for no help is true. So he gets no help in
-  a month that starts with more than the upper limit left of his share of a counted asset, even if that
-  asset was exempt before.
-- His payment and the help add up to the fees, and a band with help always has some.
-- With the same rules, income and fees, less capital never means less help in a month.
-- The changes of band are exactly the months whose band differs from the one before, each once and in
-  order.
-
-**His money**
-- Each forecast starts with his shares, nothing more and no debt.
-- In each month, including the last, what he has less what he owes changes by exactly his income less
-  his costs.
-- Nothing is spent that's exempt on the month's first day. Saved income goes first, then savings,
-  investments and compensation, then other assets, and last the home. What's left of an asset keeps its
-  exemptions, as if he had borrowed against it and not sold it.
-- He never ends a month owing money while he has saved income, or anything else that counted on its
-  first day.
-- A month's shortfall is exactly the part of its own costs that his income and counted assets don't
-  cover, and its `owed` is the debt at its end.
-
-**Documents**
-- The facts that need documents are exactly the undocumented ones among these: each asset's value, who
-  owns a joint asset, an acquired date that a rule uses, gifts in the review period, income, fees, and
-  the start of care that has started. They also include what a rule asks of a resident, if it exempts
-  the home on that person's account, now or later, in any of the forecasts.
-
-**A planned move**
-- There's a third forecast just when a move is planned. All of the above holds of it, so the move
-  neither gives nor takes a cent.
-- Each month that starts before the move has the same figures, band and exempt assets as in the home
-  care forecast, and leaves him with the same money and debt.
-- Every other month is judged by residential care's rules and fees. Its exemptions cover no day before
-  the move, and their `after_care_starts` periods run from the move.
-- Each month's setting and his first month in residential care are given correctly.
-
-**`--latest-gifts N`** (src/shortlist.stet)
-- The N latest gifts and all that are inside the review period are chosen, and no others, in the order
-  entered. Each gift is either chosen or left out, and never both.
-
-**The longest stop** (src/forecast_report.stet)
-- If help ever stops, the stop that's chosen is a real one, none in the forecast is longer, and it's the
-  earliest of any that tie. That the summary prints it is only tested.
-
-These are only tested:
-
-| What | How |
-|-|-|
-| Who gets an odd cent, the order of spending within a group, the causes of a change of band and those at the move, and the rule, resident and dates that are given for each exemption | Against a slow model on generated families (src/model.tests), which also checks the shares, classifications, months and changes a second way |
-| That a move leaves the other two forecasts exactly as they were | On generated families (src/moves.tests), and against examples/report.txt |
-| That the printed report says what the estimate does, including its lines on debt and its warnings | By reading it back on generated families (src/printed.tests), and against examples/report.txt |
-| That the summary says when papers would change his share, and when help rests on borrowing, and that proof is asked for a relation that excuses a gift | On generated families (src/printed.tests), which are also forecast again with the papers and without the relation, and by examples |
-| That the shortened GIFTS table prints the chosen gifts, that its line gives the number and total of the rest, and that nothing else in the report changes | On generated families (src/printed.tests), and by examples |
-| Reading the files, the message for a refusal, exit codes, and that care_funding.stet passes its calls on, with or without the move | By examples |
-
-Overflow, indexes and a few internal assumptions are checked at run time. A failure there would stop
-the program with no estimate, and the proofs don't rule that out. No test has made one fail.
+A holding's `grounds` are the periods for which the rules exempt it. Some may be over, and some may cover
+no day at all. Given the first month's first day, a ground's `is_live` tells whether it matters, which is
+when it covers that day or a later one.

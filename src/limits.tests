@@ -1,4 +1,4 @@
-// Limits that could mislead a family, each shown by a change to the example family.
+// Limits that README.md warns a family of, each shown by a change to the example family.
 import ./examples { estimate_for, example_family, example_report, first_help, row_in }
 import ./family { Family, Gift, Income }
 import ./samples { asset, day, gift, month }
