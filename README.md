@@ -172,8 +172,8 @@ These things are proved of the estimate, for any rules and any family:
   again once its exemption has ended. A reason for no help is true, his payment and the help add up to
   the fees, and each change of band is listed in its month.
 - **Money.** He starts with his shares and no debt. Each month, what he has less what he owes changes by
-  exactly his income less his costs. Nothing is spent that's exempt on the month's first day, the home is
-  spent last, and he ends a month in debt only if nothing that counted on that day is left.
+  exactly his income less his costs. Nothing is spent that's exempt on the month's first day. Of what
+  counts on that day, the home is spent last, and he ends the month in debt only if none is left.
 - **Documents.** The facts that need them are exactly the undocumented ones among these: assets' values
   and joint ownership, acquired dates that a rule uses, gifts in the review period, income, fees, the
   start of care that has started, and what a rule asks of a resident on whose account it exempts the
